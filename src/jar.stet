@@ -1,0 +1,89 @@
+// One jar: when it was in service, and the readings that were taken of it in that time.
+import ./drift { MicroOhms, Permille }
+
+pub data Reading { taken_at: Moment, micro_ohms: MicroOhms }
+
+// A jar is in service from `installed_at` up to, but not including, `retired_at`.
+pub type Jar {
+  pub readonly installed_at: Moment,
+  pub readonly retired_at: Moment?,
+  pub readonly readings: List<Reading>,
+}
+  claim if @retired_at is some(end) { @installed_at < end }
+  // Every reading was taken while the jar was in service.
+  claim every reading in @readings { @installed_at <= reading.taken_at }
+  claim if @retired_at is some(end) {
+    every reading in @readings { reading.taken_at < end }
+  }
+  // Readings are in the order that they were taken, whatever order they were entered in.
+  claim every later in 0..@readings.size {
+    every earlier in 0..later { @readings[earlier].taken_at < @readings[later].taken_at }
+  }
+
+pub fn Jar.new(installed_at: Moment) -> Jar { Jar { installed_at, retired_at: none, readings: [] } }
+
+pub fn Jar.was_in_service_at(self, time: Moment) -> Bool {
+  @installed_at <= time and (@retired_at is not some(end) or time < end)
+}
+
+// Returns how many of the readings were taken before this time.
+fn Jar.count_before(self, time: Moment) -> Size {
+  claim result <= @readings.size
+  claim every i in 0..@readings.size { (i < result) == (@readings[i].taken_at < time) }
+
+  @readings.partition_point(reading => reading.taken_at < time)
+}
+
+pub fn Jar.reading_at(self, time: Moment) -> Reading? {
+  claim (result is none) == every reading in @readings { reading.taken_at != time }
+  claim if result is some(found) { found.taken_at == time and @readings.has(found) }
+
+  next = try @readings.get(@count_before(time))
+  if next.taken_at == time { next } else { none }
+}
+
+pub fn Jar.add_reading(edit self, reading: Reading) {
+  proved require @was_in_service_at(reading.taken_at)
+  proved require every other in @readings { other.taken_at != reading.taken_at }
+  claim @installed_at == old @installed_at and @retired_at == old @retired_at
+  claim every other: Reading {
+    @readings.has(other) == (other == reading or (old @readings).has(other))
+  }
+
+  @readings.insert(@count_before(reading.taken_at), reading)
+}
+
+pub fn Jar.retire(edit self, time: Moment) {
+  proved require @retired_at is none and @installed_at < time
+  proved require every reading in @readings { reading.taken_at < time }
+
+  @retired_at = time
+}
+
+// Returns none until the jar has a reading.
+pub fn Jar.baseline(self) -> MicroOhms? {
+  claim (result is none) == @readings.is_empty()
+  claim if result is some(base) {
+    any i in 0..min(3, @readings.size) { @readings[i].micro_ohms == base }
+  }
+
+  if @readings.is_empty() { return none }
+  first = @readings.first_items(drift.baseline_readings)
+  drift.baseline(first.map(reading => reading.micro_ohms))
+}
+
+// Returns the drift of the reading at this index from the jar's own baseline.
+pub fn Jar.drift_of(self, index: Size) -> Permille {
+  require index < @readings.size
+  claim @baseline() is some(base) and result == drift.permille(@readings[index].micro_ohms, base)
+
+  base = @baseline() else panic("a jar with a reading has a baseline")
+  drift.permille(@readings[index].micro_ohms, base)
+}
+
+// Returns the drift of the reading that was taken last, or none if there are no readings.
+pub fn Jar.latest_drift(self) -> Permille? {
+  claim result == if @readings.is_empty() { none } else { some(@drift_of(@readings.size - 1)) }
+
+  if @readings.is_empty() { none } else { @drift_of(@readings.size - 1) }
+}
