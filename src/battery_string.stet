@@ -1,0 +1,161 @@
+// One string of jars: its positions, and every jar that each of them has held.
+import idmap { Groups, Id, IdMap }
+import ./drift { Levels, MicroOhms }
+import ./jar { Jar, Reading }
+
+// Positions are numbered from 1. The limit keeps a mistyped count from filling memory.
+pub type PositionNumber = Int where 1 <= it <= 65_535, "has to be from 1 to 65535"
+
+pub data Position { jar_in_service: Id<Jar> }
+
+// A round's readings. It may leave positions out.
+pub type Round = Map<PositionNumber, MicroOhms>
+
+// Whether a change was made, or had been made before. Repeating a change is harmless.
+pub type Outcome = recorded | already_recorded
+
+pub type Refusal =
+  | no_such_position(number: PositionNumber, size: Int)
+  | before_first_jar(number: PositionNumber)
+  | different_reading(number: PositionNumber, recorded: MicroOhms)
+
+// Positions and jars are never removed, so their ids stay valid.
+pub type BatteryString {
+  pub levels: Levels,
+  pub readonly positions: IdMap<Position>,
+  pub readonly jars: IdMap<Jar>,
+  pub readonly held: Groups<Position, Jar>,
+}
+  claim @held.joins(@positions, @jars)
+  // Every position has a jar of its own in service.
+  claim every id: Id<Position> {
+    if @positions.get(id) is some(position) {
+      @held.owner_of(position.jar_in_service) == id
+        and @jars.get(position.jar_in_service) is some(jar)
+        and jar.retired_at is none
+    }
+  }
+  // No position ever held two jars at once.
+  claim every a: Id<Jar> {
+    every b: Id<Jar> {
+      if a != b and @held.owner_of(a) is some(position) and @held.owner_of(b) == position {
+        left_before(@jars.at(a), @jars.at(b)) or left_before(@jars.at(b), @jars.at(a))
+      }
+    }
+  }
+
+spec fn left_before(earlier: Jar, later: Jar) -> Bool {
+  earlier.retired_at is some(end) and end <= later.installed_at
+}
+
+pub fn BatteryString.new(size: PositionNumber, installed_at: Moment) -> BatteryString {
+  var string = BatteryString {
+    levels: drift.default_levels,
+    positions: IdMap.new(),
+    jars: IdMap.new(),
+    held: Groups.new(),
+  }
+
+  for _ in 0..size { string.add_position(installed_at) }
+  string
+}
+
+fn BatteryString.add_position(edit self, installed_at: Moment) {
+  jar = @jars.add(Jar(installed_at))
+  position = @positions.add(Position { jar_in_service: jar })
+  @held.put(position, jar)
+}
+
+pub fn BatteryString.size(self) -> Size { @positions.size() }
+
+pub fn BatteryString.position(self, number: PositionNumber) -> Id<Position> {
+  claim fails == (number > @size())
+  claim if succeeds {
+    @positions.has(result) and @positions.position_of(result) == number - 1
+  }
+
+  if number > @size() { fail Refusal.no_such_position(number, @size()) }
+  @positions.id_at(number - 1)
+}
+
+// Returns the jar that was in the position at this time, which may since have been retired.
+fn BatteryString.jar_at(self, number: PositionNumber, time: Moment) -> Id<Jar> {
+  claim if succeeds { @held.owner_of(result) == @position(number) }
+  claim if succeeds { @jars.at(result).was_in_service_at(time) }
+
+  held = @held.members_of(@position(number))
+  held.last_where(id => @jars.at(id).was_in_service_at(time))
+    else fail Refusal.before_first_jar(number)
+}
+
+// True if the round has this value for the position that the jar was in at that time.
+spec fn BatteryString.measures(self, round: Round, time: Moment, id: Id<Jar>, value: Int) -> Bool {
+  @held.owner_of(id) is some(position)
+    and @jars.at(id).was_in_service_at(time)
+    and round.get(@positions.position_of(position) + 1) == value
+}
+
+// Returns the round's readings that aren't recorded yet, each with the jar that it belongs to.
+fn BatteryString.unrecorded(self, taken_at: Moment, round: Round) -> Map<Id<Jar>, MicroOhms> {
+  claim if succeeds {
+    every id, micro_ohms in result {
+      @measures(round, taken_at, id, micro_ohms) and @jars.at(id).reading_at(taken_at) is none
+    }
+  }
+
+  var fresh = Map<Id<Jar>, MicroOhms>()
+  for number, micro_ohms in round {
+    id = @jar_at(number, taken_at)
+    match @jars.at(id).reading_at(taken_at) {
+      none => fresh[id] = micro_ohms
+      some(earlier) => if earlier.micro_ohms != micro_ohms {
+        fail Refusal.different_reading(number, earlier.micro_ohms)
+      }
+    }
+  }
+
+  fresh
+}
+
+// Gives each reading to the jar that was in its position when the round was taken.
+pub fn BatteryString.record_round(edit self, taken_at: Moment, round: Round) -> Outcome {
+  claim if fails { identical(self, old self) }
+
+  // No jar loses a reading, or gains one that the round didn't take of it.
+  claim every id: Id<Jar> {
+    if (old @jars).get(id) is some(before) {
+      every reading: Reading {
+        if before.readings.has(reading) {
+          @jars.at(id).readings.has(reading)
+        } else {
+          not @jars.at(id).readings.has(reading)
+            or (reading.taken_at == taken_at
+              and (old self).measures(round, taken_at, id, reading.micro_ohms))
+        }
+      }
+    }
+  }
+
+  fresh = @unrecorded(taken_at, round)
+  for id, micro_ohms in fresh {
+    invariant every other: Id<Jar> {
+      if (old @jars).get(other) is some(before) {
+        @jars.has(other) and every reading: Reading {
+          @jars.at(other).readings.has(reading)
+            == (before.readings.has(reading)
+              or (not _rest.has(other)
+                and reading.taken_at == taken_at
+                and fresh.get(other) == reading.micro_ohms))
+        }
+      }
+    }
+
+    invariant every other: Id<Jar> {
+      if _rest.has(other) { identical(@jars.get(other), (old @jars).get(other)) }
+    }
+
+    @jars.at(id).add_reading(Reading { taken_at, micro_ohms })
+  }
+
+  if fresh.is_empty() { :already_recorded } else { :recorded }
+}

@@ -1,0 +1,36 @@
+import ./helpers { day }
+
+// Returns the micro-ohms of each jar that the position has held, oldest first.
+fn BatteryString.values(self, number: PositionNumber) -> List<List<MicroOhms>> {
+  held = @held.members_of(@position(number))
+  held.map(id => @jars.at(id).readings.map(reading => reading.micro_ohms))
+}
+
+fn BatteryString.enter(edit self, on: Int, readings: [(PositionNumber, MicroOhms)]) -> Outcome {
+  @record_round(day(on), Map.of_pairs(readings))
+}
+
+test "a round's readings go to their own positions" {
+  var string = BatteryString(3, day(1))
+  expect string.enter(1, [(3, 3300), (1, 3100)]) == :recorded
+  expect string.values(1) == [[3100]]
+  expect string.values(2) == [[]]
+  expect string.values(3) == [[3300]]
+}
+
+test "entering a round again adds only what's missing" {
+  var string = BatteryString(2, day(1))
+  _ = string.enter(2, [(1, 3100)])
+  expect string.enter(2, [(1, 3100)]) == :already_recorded
+  expect string.enter(2, [(1, 3100), (2, 3200)]) == :recorded
+  expect string.values(1) == [[3100]] and string.values(2) == [[3200]]
+}
+
+test "a round with one bad reading is refused whole" {
+  var string = BatteryString(2, day(1))
+  _ = string.enter(2, [(2, 3200)])
+  expect string.enter(2, [(1, 3100), (2, 3201)]) fails :different_reading(2, 3200)
+  expect string.enter(3, [(1, 3100), (3, 3300)]) fails :no_such_position(3, 2)
+  expect string.enter(0, [(1, 3100)]) fails :before_first_jar(1)
+  expect string.values(1) == [[]] and string.values(2) == [[3200]]
+}
