@@ -18,6 +18,8 @@ pub type Refusal =
   | no_such_position(number: PositionNumber, size: Int)
   | before_first_jar(number: PositionNumber)
   | different_reading(number: PositionNumber, recorded: MicroOhms)
+  | swap_too_early(number: PositionNumber, installed_at: Moment)
+  | swap_before_reading(number: PositionNumber, taken_at: Moment)
 
 // Positions and jars are never removed, so their ids stay valid.
 pub type BatteryString {
@@ -158,4 +160,57 @@ pub fn BatteryString.record_round(edit self, taken_at: Moment, round: Round) -> 
   }
 
   if fresh.is_empty() { :already_recorded } else { :recorded }
+}
+
+// Retires the position's jar, and installs a new one at the same moment.
+pub fn BatteryString.swap(edit self, number: PositionNumber, time: Moment) -> Outcome {
+  spec is_swapped = succeeds and result == :recorded
+  claim is_swapped or identical(self, old self)
+  claim if is_swapped { @is_swap_of(old self, @position(number), time) }
+
+  // A swap that comes after the jar's installation and all of its readings is never refused.
+  claim if number <= old @size() {
+    jar = (old @jars).at((old @positions).at((old self).position(number)).jar_in_service)
+    is_swapped == (jar.installed_at < time and jar.readings.all(each => each.taken_at < time))
+  }
+
+  position = @position(number)
+  if @held.members_of(position).any(id => @jars.at(id).retired_at == time) {
+    return :already_recorded
+  }
+
+  edit old_jar = @jars.at(@positions.at(position).jar_in_service)
+  if time <= old_jar.installed_at { fail Refusal.swap_too_early(number, old_jar.installed_at) }
+  if old_jar.readings.last() is some(latest) and time <= latest.taken_at {
+    fail Refusal.swap_before_reading(number, latest.taken_at)
+  }
+
+  old_jar.retire(time)
+  new_jar = @jars.add(Jar(time))
+  @held.put(position, new_jar)
+  @positions.at(position).jar_in_service = new_jar
+  :recorded
+}
+
+// True if the position has a new jar with no readings, the jar that it had before is retired with
+// its whole history, and every other jar is as it was and where it was.
+spec fn BatteryString.is_swap_of(
+  self,
+  before: BatteryString,
+  position: Id<Position>,
+  time: Moment,
+) -> Bool {
+  new_id = @positions.at(position).jar_in_service
+  old_id = before.positions.at(position).jar_in_service
+  not before.jars.has(new_id)
+    and @jars.at(new_id).installed_at == time
+    and @jars.at(new_id).readings.is_empty()
+    and @jars.at(old_id).retired_at == time
+    and @jars.at(old_id).installed_at == before.jars.at(old_id).installed_at
+    and @jars.at(old_id).readings == before.jars.at(old_id).readings
+    and every id: Id<Jar> {
+      id == new_id
+        or (@held.owner_of(id) == before.held.owner_of(id)
+          and (id == old_id or identical(@jars.get(id), before.jars.get(id))))
+    }
 }

@@ -34,3 +34,37 @@ test "a round with one bad reading is refused whole" {
   expect string.enter(0, [(1, 3100)]) fails :before_first_jar(1)
   expect string.values(1) == [[]] and string.values(2) == [[3200]]
 }
+
+test "a swap leaves the old jar its history, and gives the new one none" {
+  var string = BatteryString(2, day(1))
+  _ = string.enter(2, [(1, 3100), (2, 3200)])
+  expect string.swap(1, day(3)) == :recorded
+  expect string.values(1) == [[3100], []]
+  expect string.values(2) == [[3200]]
+}
+
+test "a round that's entered late goes to the jar that was there at the time" {
+  var string = BatteryString(1, day(1))
+  _ = string.swap(1, day(3))
+  _ = string.swap(1, day(5))
+  for on in [6, 2, 4, 3, 5] { _ = string.enter(on, [(1, 1000 * on)]) }
+  expect string.values(1) == [[2000], [3000, 4000], [5000, 6000]]
+}
+
+test "a swap that's entered again isn't made twice, even after another" {
+  var string = BatteryString(1, day(1))
+  _ = string.swap(1, day(3))
+  expect string.swap(1, day(3)) == :already_recorded
+  _ = string.swap(1, day(5))
+  expect string.swap(1, day(3)) == :already_recorded
+  expect string.values(1).size == 3
+}
+
+test "a swap has to come after the jar's installation and its readings" {
+  var string = BatteryString(1, day(1))
+  _ = string.enter(4, [(1, 3100)])
+  expect string.swap(1, day(each(0, 1))) fails :swap_too_early(1, _)
+  expect string.swap(1, day(each(2, 4))) fails :swap_before_reading(1, _)
+  expect string.swap(2, day(5)) fails :no_such_position(2, 1)
+  expect string.values(1) == [[3100]]
+}
