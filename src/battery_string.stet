@@ -24,6 +24,7 @@ pub type Refusal =
 // Positions and jars are never removed, so their ids stay valid.
 pub type BatteryString {
   pub levels: Levels,
+  pub readonly installed_at: Moment,  // when its first jars went in
   pub readonly positions: IdMap<Position>,
   pub readonly jars: IdMap<Jar>,
   pub readonly held: Groups<Position, Jar>,
@@ -53,17 +54,18 @@ spec fn left_before(earlier: Jar, later: Jar) -> Bool {
 pub fn BatteryString.new(size: PositionNumber, installed_at: Moment) -> BatteryString {
   var string = BatteryString {
     levels: drift.default_levels,
+    installed_at,
     positions: IdMap.new(),
     jars: IdMap.new(),
     held: Groups.new(),
   }
 
-  for _ in 0..size { string.add_position(installed_at) }
+  for _ in 0..size { string.add_position() }
   string
 }
 
-fn BatteryString.add_position(edit self, installed_at: Moment) {
-  jar = @jars.add(Jar(installed_at))
+fn BatteryString.add_position(edit self) {
+  jar = @jars.add(Jar(@installed_at))
   position = @positions.add(Position { jar_in_service: jar })
   @held.put(position, jar)
 }

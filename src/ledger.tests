@@ -1,0 +1,32 @@
+import ./helpers { day }
+
+fn Ledger.make(edit self, string: Name, action: Action) -> Outcome {
+  @apply(Change { string, action })
+}
+
+test "a string is added once" {
+  var ledger = Ledger()
+  expect ledger.make("A", :add_string(24, day(1))) == :recorded
+  expect ledger.make("A", :add_string(24, day(1))) == :already_recorded
+  expect ledger.make("A", :add_string(12, day(1))) fails :name_taken("A")
+  expect ledger.make("A", :add_string(24, day(2))) fails :name_taken("A")
+  expect ledger.string("A").size() == 24
+}
+
+test "a change reaches only the string that it names" {
+  var ledger = Ledger()
+  _ = ledger.make("A", :add_string(2, day(1)))
+  _ = ledger.make("B", :add_string(2, day(1)))
+  expect ledger.make("B", :swap(1, day(2))) == :recorded
+  expect ledger.make("C", :swap(1, day(2))) fails :no_such_string("C")
+  expect ledger.string("A").jars.size() == 2 and ledger.string("B").jars.size() == 3
+}
+
+test "a name has to be visible, and safe to print" {
+  expect is_name("UPS 1 Süd")
+  expect not is_name(each("", "  ", "A\nB", "A\u{1b}[2J"))
+}
+
+test "a change reads back as it was written" (change: Change) {
+  expect bytes.try_decode<Change>(bytes.encode(change)) == change
+}
