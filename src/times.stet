@@ -1,0 +1,23 @@
+// Times as technicians type and read them, to the minute.
+import zone { Zone }
+
+// A date alone isn't accepted, since a round and a swap are often on the same day.
+pub table Problem | message: Str {
+  malformed       | "isn't a time such as 2027-01-05T09:30 or 2027-01-05T09:30+01:00"
+  ambiguous       | "came twice as the clocks went back, so add its offset, such as +01:00"
+  skipped         | "was skipped as the clocks went forward"
+}
+
+// Reads a time, which is in the `local` zone unless it has an offset.
+pub fn parse(text: Str, local: Zone) -> Moment {
+  parsed =
+    zone.parse("%FT%H:%M", text) else zone.parse("%FT%H:%M%:z", text) else fail Problem.malformed
+  match parsed.moment_in(local) {
+    :unique(moment) => moment
+    :ambiguous(_, _) => fail Problem.ambiguous
+    :skipped(_, _) => fail Problem.skipped
+  }
+}
+
+// Writes a time with its offset, so that it can be typed back in anywhere.
+pub fn format(moment: Moment, local: Zone) -> Text { local.format("%FT%H:%M%:z", moment) }
