@@ -1,0 +1,45 @@
+// What the user is told when a change is made, or can't be.
+import zone { Zone }
+import ./battery_string { Outcome, Refusal }
+import ./ledger { NameError }
+import ./storage
+import ./times
+
+pub table outcome(outcome: Outcome) -> Str {
+  :recorded         => "recorded\n"
+  :already_recorded => "already recorded\n"
+}
+
+pub fn name_error(error: NameError) -> Text {
+  match error {
+    :no_such_string(name) => "there's no string called {name}"
+    :name_taken(name) => "there's already a different string called {name}"
+  }
+}
+
+pub fn refusal(refusal: Refusal, local: Zone) -> Text {
+  match refusal {
+    :no_such_position(number, size) => "there's no position {number}: the string ends at {size}"
+    :before_first_jar(number) => "position {number} had no jar yet at that time"
+    :different_reading(number, recorded) =>
+      "position {number} already has a reading of {recorded} at that time"
+    :swap_too_early(number, installed_at) => {
+      time = times.format(installed_at, local)
+      "the jar in position {number} was installed at {time}, so a swap has to be later"
+    }
+    :swap_before_reading(number, taken_at) => {
+      time = times.format(taken_at, local)
+      "the jar in position {number} has a reading at {time}, so a swap has to be later"
+    }
+  }
+}
+
+pub fn storage_problem(problem: storage.Problem) -> Text {
+  match problem {
+    :no_ledger => "there's no ledger in that folder (add-string starts one)"
+    :unreadable(reason) => "the ledger can't be opened: {reason}"
+    :not_saved(reason) => "nothing was recorded: {reason}"
+    :maybe_saved(reason) =>
+      "the change may not be recorded, so run the same command again: {reason}"
+  }
+}

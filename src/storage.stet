@@ -1,0 +1,69 @@
+// Keeps a ledger in a folder, as a write-ahead log of its changes.
+import bytes
+import io
+import server/wal
+import ./battery_string { Outcome }
+import ./ledger { Change, Ledger }
+
+const log_name = "ledger"
+
+pub type Problem =
+  | no_ledger
+  | unreadable(Text)
+  | not_saved(Text)
+  | maybe_saved(Text)  // The disk failed in a way that leaves the outcome unknown.
+
+// Makes the change, and returns once it's safely on disk. Only a new string can start a ledger.
+pub fn save(folder: Path, change: Change) -> Outcome {
+  // A change is a single record, which is only written once the ledger has accepted it.
+  claim wal.BlockingLog.append.calls.size <= 1
+  claim before wal.BlockingLog.append(_, record) {
+    last Ledger.apply(_, change) returned :recorded and record == bytes.encode(change)
+  }
+
+  claim if succeeds and result == :recorded { wal.BlockingLog.append returned _ }
+
+  if change.action is :add_string(_, _) {
+    io.make_folders(folder) catch e { fail Problem.not_saved("{e}") }
+  } else {
+    require_ledger(folder)
+  }
+
+  // The log has a lock of its own, but that refuses a second run where this one makes it wait.
+  _lock = io.lock("{folder}/") catch e { fail Problem.not_saved("{e}") }
+  var ledger = Ledger()
+  var log = wal.open_blocking(folder, log_name, record => replay(edit ledger, record)) catch e {
+    fail Problem.unreadable(e.operator_message())
+  }
+
+  // What was replayed may not be durable yet, and then it can't be reported as recorded.
+  if not log.repair() {
+    fail Problem.maybe_saved("the log couldn't be recovered after a crash")
+  }
+
+  outcome = ledger.apply(change)
+  if outcome is :recorded {
+    log.append(bytes.encode(change)) catch e {
+      reason = e.operator_message()
+      fail if e.had_no_effect() { Problem.not_saved(reason) } else { Problem.maybe_saved(reason) }
+    }
+  }
+
+  outcome
+}
+
+// A mistyped folder mustn't look like an empty ledger, or become one.
+fn require_ledger(folder: Path) {
+  is_there = (io.exists("{folder}/{log_name}.0") or io.exists("{folder}/{log_name}.1")) catch e {
+    fail Problem.unreadable("{e}")
+  }
+
+  if not is_there { fail Problem.no_ledger }
+}
+
+// A saved change passes the same checks as a new one. Returns false if it doesn't.
+fn replay(edit ledger: Ledger, record: [u8]) -> Bool {
+  change = bytes.try_decode<Change>(record) else return false
+  _ = ledger.apply(change) catch _ { return false }
+  true
+}
