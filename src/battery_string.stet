@@ -16,6 +16,7 @@ pub type Outcome = recorded | already_recorded
 
 pub type Refusal =
   | no_such_position(number: PositionNumber, size: Int)
+  | wrong_count(listed: Int, size: Int)
   | before_first_jar(number: PositionNumber)
   | different_reading(number: PositionNumber, recorded: MicroOhms)
   | swap_too_early(number: PositionNumber, installed_at: Moment)

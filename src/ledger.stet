@@ -1,6 +1,6 @@
 // Every string of a plant room, and the changes that can be made to them.
 import bytes { Bytes }
-import ./battery_string { BatteryString, Outcome, PositionNumber, Round }
+import ./battery_string { BatteryString, Outcome, PositionNumber, Refusal, Round }
 
 pub type Name = Text where is_name(it), "can't be blank, or hold control characters"
 
@@ -13,7 +13,8 @@ pub data Change { string: Name, action: Action }
 
 pub type Action =
   | add_string(size: PositionNumber, installed_at: Moment)
-  | round(taken_at: Moment, readings: Round)
+  // `listed` is how many positions were gone through, if the readings were entered in order.
+  | round(taken_at: Moment, readings: Round, listed: Int?)
   | swap(position: PositionNumber, time: Moment)
 
 pub Change is Bytes { is_saved = true }
@@ -46,7 +47,14 @@ pub fn Ledger.apply(edit self, change: Change) -> Outcome {
       is_repeat = string.size() == size and string.installed_at == installed_at
       if is_repeat { :already_recorded } else { fail NameError.name_taken(change.string) }
     }
-    :round(taken_at, readings) => string.record_round(taken_at, readings)
+    :round(taken_at, readings, listed) => {
+      // One value too few or too many would shift the later ones to their neighbours.
+      if listed is some(count) and count != string.size() {
+        fail Refusal.wrong_count(count, string.size())
+      }
+
+      string.record_round(taken_at, readings)
+    }
     :swap(position, time) => string.swap(position, time)
   }
 }

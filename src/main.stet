@@ -4,6 +4,7 @@ import io
 import system
 import zone { Zone }
 import ./battery_string { PositionNumber }
+import ./entries
 import ./ledger { Action, Change, Name }
 import ./messages
 import ./storage
@@ -15,6 +16,8 @@ data Options { folder: cli.File, command: Command }
 type Command =
   // add a string, with a jar in each position
   | add_string(string: Name, jars: PositionNumber, When)
+  // enter micro-ohms for each position in order (- skips one), or as POSITION=MICRO_OHMS
+  | round(string: Name, readings: List<Text>, When)
   | swap(string: Name, position: PositionNumber, When)  // replace the jar in a position
 
 data When {
@@ -49,6 +52,10 @@ fn record(folder: Path, string: Name, action: Action) -> Text {
 fn run(folder: Path, command: Command, local: Zone) -> Text {
   match command {
     :add_string(string, jars, when) => record(folder, string, :add_string(jars, when.moment(local)))
+    :round(string, words, when) => {
+      typed = entries.parse(words)
+      record(folder, string, :round(when.moment(local), typed.readings, typed.listed))
+    }
     :swap(string, position, when) => record(folder, string, :swap(position, when.moment(local)))
   }
 }
@@ -67,6 +74,7 @@ fn main() -> u8 {
   output = run(options.folder.path(), options.command, local) catch failure {
     return match failure {
       BadArgument(bad) => report_error(exit_bad_argument, bad.message)
+      entries.Problem(e) => report_error(exit_bad_argument, messages.entry_problem(e))
       ledger.NameError(e) => report_error(exit_refused, messages.name_error(e))
       battery_string.Refusal(e) => report_error(exit_refused, messages.refusal(e, local))
       storage.Problem(e) => report_error(exit_io_failed, messages.storage_problem(e))

@@ -66,3 +66,19 @@ test "a mistyped folder doesn't become a ledger" with scenarios {
     expect read_file("{folder}/ledger.0") is none
   })
 }
+
+test "a round has to fit its string and what's already recorded" with scenarios {
+  with_ledger(() => {
+    enter("round A --at 2020-02-01T09:00 3100 - 3300")
+    enter("round A --at 2020-02-01T09:00 2=3200")
+    expect jars("round A --at 2020-02-01T09:00 3100 3200 3300").stdout == "already recorded\n"
+    expect jars("round A --at 2020-02-01T09:00 2=3201")
+      == failure(1, "position 2 already has a reading of 3200 at that time")
+    expect jars("round A --at 2020-03-01T09:00 3100 3300")
+      == failure(1, "expected one entry for each of 3 positions, but got 2 (- skips one)")
+    expect jars("round A --at 2019-12-31T09:00 3=3300")
+      == failure(1, "position 3 had no jar yet at that time")
+    expect jars("round A --at 2020-03-01T09:00 3100 3.2 3300")
+      == failure(2, "3.2 isn't a reading in whole micro-ohms, such as 3510 or 7=3510")
+  })
+}

@@ -1,6 +1,7 @@
 // What the user is told when a change is made, or can't be.
 import zone { Zone }
 import ./battery_string { Outcome, Refusal }
+import ./entries
 import ./ledger { NameError }
 import ./storage
 import ./times
@@ -8,6 +9,15 @@ import ./times
 pub table outcome(outcome: Outcome) -> Str {
   :recorded         => "recorded\n"
   :already_recorded => "already recorded\n"
+}
+
+pub fn entry_problem(problem: entries.Problem) -> Text {
+  match problem {
+    :bad_entry(word) => "{word} isn't a reading in whole micro-ohms, such as 3510 or 7=3510"
+    :repeated(position) => "position {position} is given twice"
+    :mixed_forms => "give a position with every reading, or with none"
+    :no_readings => "the round has no readings"
+  }
 }
 
 pub fn name_error(error: NameError) -> Text {
@@ -20,6 +30,8 @@ pub fn name_error(error: NameError) -> Text {
 pub fn refusal(refusal: Refusal, local: Zone) -> Text {
   match refusal {
     :no_such_position(number, size) => "there's no position {number}: the string ends at {size}"
+    :wrong_count(listed, size) =>
+      "expected one entry for each of {size} positions, but got {listed} (- skips one)"
     :before_first_jar(number) => "position {number} had no jar yet at that time"
     :different_reading(number, recorded) =>
       "position {number} already has a reading of {recorded} at that time"
