@@ -83,6 +83,12 @@ pub fn BatteryString.position(self, number: PositionNumber) -> Id<Position> {
   @positions.id_at(number - 1)
 }
 
+pub fn BatteryString.jar_in_service(self, number: PositionNumber) -> read Jar {
+  claim if succeeds { result.retired_at is none }
+
+  @jars.at(@positions.at(@position(number)).jar_in_service)
+}
+
 // Returns the jar that was in the position at this time, which may since have been retired.
 fn BatteryString.jar_at(self, number: PositionNumber, time: Moment) -> Id<Jar> {
   claim if succeeds { @held.owner_of(result) == @position(number) }

@@ -1,4 +1,4 @@
-// The `jars` command, which turns its arguments into a change to a ledger.
+// The `jars` command, which turns its arguments into a change to a ledger or a report on it.
 import cli
 import io
 import system
@@ -7,6 +7,7 @@ import ./battery_string { PositionNumber }
 import ./entries
 import ./ledger { Action, Change, Name }
 import ./messages
+import ./reports
 import ./storage
 import ./times
 
@@ -19,6 +20,8 @@ type Command =
   // enter micro-ohms for each position in order (- skips one), or as POSITION=MICRO_OHMS
   | round(string: Name, readings: List<Text>, When)
   | swap(string: Name, position: PositionNumber, When)  // replace the jar in a position
+  | flags(string: Name?)  // list the jars past the warning or failure level, with drift in permille
+  | show(string: Name?)  // list every jar in service
 
 data When {
   at: Text,  // when it happened, such as 2027-01-05T09:30
@@ -57,6 +60,8 @@ fn run(folder: Path, command: Command, local: Zone) -> Text {
       record(folder, string, :round(when.moment(local), typed.readings, typed.listed))
     }
     :swap(string, position, when) => record(folder, string, :swap(position, when.moment(local)))
+    :flags(only) => reports.flags(storage.load(folder), only, local)
+    :show(only) => reports.show(storage.load(folder), only, local)
   }
 }
 

@@ -82,3 +82,60 @@ test "a round has to fit its string and what's already recorded" with scenarios 
       == failure(2, "3.2 isn't a reading in whole micro-ohms, such as 3510 or 7=3510")
   })
 }
+
+fn expect_report(arguments: Str, lines: Str) {
+  expect jars(arguments) == CommandResult { stdout: "{lines}\n" }
+}
+
+// Enters four rounds of string A, after which position 1 is at a warning and position 3 has failed.
+fn enter_rounds() {
+  enter("round A --at 2020-02-01T09:00 3000 6000 4000")
+  enter("round A --at 2020-03-01T09:00 3020 6010 4040")
+  enter("round A --at 2020-04-01T09:00 2990 6020 3900")
+  enter("round A --at 2020-05-01T09:00 3600 5900 6400")
+}
+
+test "jars are flagged against their own baselines, worst first" with scenarios {
+  with_ledger(() => {
+    enter_rounds()
+    expect_report(
+      "flags",
+      """
+        string  position  measured                baseline  latest  drift  flag
+        A              3  2020-05-01T09:00+00:00      4000    6400   +600  failure
+        A              1  2020-05-01T09:00+00:00      3000    3600   +200  warning
+        3 jars: 1 failure, 1 warning, 1 ok, 0 not measured
+        """,
+    )
+  })
+}
+
+test "a new jar starts with no flag, and sets a baseline of its own" with scenarios {
+  with_ledger(() => {
+    enter_rounds()
+    enter("swap A 1 --at 2020-05-02T10:00")
+    enter("swap A 3 --at 2020-05-02T10:00")
+    enter("round A --at 2020-05-02T10:00 3=7000")
+    expect_report("flags A", "3 jars: 0 failure, 0 warning, 2 ok, 1 not measured")
+    expect_report(
+      "show",
+      """
+        string  position  measured                baseline  latest  drift  flag
+        A              1  never
+        A              2  2020-05-01T09:00+00:00      6010    5900    -18  ok
+        A              3  2020-05-02T10:00+00:00     ~7000    7000      0  ok
+        3 jars: 0 failure, 0 warning, 2 ok, 1 not measured
+        """,
+    )
+  })
+}
+
+test "a report covers the string that's named, or else all of them" with scenarios {
+  with_ledger(() => {
+    enter("add-string 0 1 --at 2020-01-01T08:00")
+    expect_report("flags 0", "1 jar: 0 failure, 0 warning, 0 ok, 1 not measured")
+    expect jars("show").stdout.lines()[1..5].map(line => line[0]) == "0AAA".bytes
+    expect jars("flags B") == failure(1, "there's no string called B")
+    expect run_command("missing flags").exit_code == 3
+  })
+}

@@ -13,6 +13,20 @@ pub type Problem =
   | not_saved(Text)
   | maybe_saved(Text)  // The disk failed in a way that leaves the outcome unknown.
 
+// Reads the ledger without writing to it.
+pub fn load(folder: Path) -> Ledger {
+  require_ledger(folder)
+
+  // Waiting for a writer keeps out a record that it may yet fail to sync.
+  _lock = io.lock("{folder}/", shared: true) catch e { fail Problem.unreadable("{e}") }
+  var ledger = Ledger()
+  wal.read(folder, log_name, record => replay(edit ledger, record)) catch e {
+    fail Problem.unreadable(e.operator_message())
+  }
+
+  ledger
+}
+
 // Makes the change, and returns once it's safely on disk. Only a new string can start a ledger.
 pub fn save(folder: Path, change: Change) -> Outcome {
   // A change is a single record, which is only written once the ledger has accepted it.

@@ -1,0 +1,92 @@
+// The tables that technicians read.
+import unicode
+import zone { Zone }
+import ./battery_string { BatteryString, PositionNumber }
+import ./drift { Flag, Permille }
+import ./jar { Jar }
+import ./ledger { Ledger, Name }
+import ./times
+
+// The jar that's in service in one position. `health` is none until it has a reading.
+data Status { string: Str, position: PositionNumber, jar: read Jar, health: Health? }
+data Health { drift: Permille, flag: Flag }
+
+// Lists the positions of one string, or of all of them by name.
+fn survey(ledger: Ledger, only: Name?) -> List<Status> {
+  if only is some(name) { _ = ledger.string(name) }
+
+  var statuses = List<Status>()
+  for name, string in ledger.strings {
+    if only is some(wanted) and wanted != name { continue }
+    for position in 1..=string.size() {
+      jar = string.jar_in_service(position)
+      health = jar.latest_drift().map(drift => Health { drift, flag: string.levels.flag(drift) })
+      statuses.push(Status { string: name, position, jar, health })
+    }
+  }
+
+  statuses.sort_by(status => status.string)
+  statuses
+}
+
+// Lists every jar in service.
+pub fn show(ledger: Ledger, only: Name?, local: Zone) -> Text {
+  statuses = survey(ledger, only)
+  status_table(statuses, local) + summary(statuses)
+}
+
+// Lists the jars in service whose latest reading is flagged: failures first, and then by drift.
+pub fn flags(ledger: Ledger, only: Name?, local: Zone) -> Text {
+  statuses = survey(ledger, only)
+  var flagged = statuses.filter(status => status.health?.flag is some(:warning | :failure))
+  flagged.sort_by(status => {
+    health = status.health else panic("a flagged jar has been measured")
+    (-health.flag.severity, -health.drift)
+  })
+
+  status_table(flagged, local) + summary(statuses)
+}
+
+// A jar that has no reading is counted apart, so that it isn't taken for a healthy one.
+fn summary(statuses: [Status]) -> Text {
+  var counts = Flag.all.reversed()
+    .map(flag => "{statuses.count(status => status.health?.flag == flag)} {flag.name}")
+  counts.push("{statuses.count(status => status.health is none)} not measured")
+  "{statuses.size.with_noun("jar", "jars")}: {counts.join(", ")}\n"
+}
+
+fn status_table(statuses: [Status], local: Zone) -> Text {
+  if statuses.is_empty() { return "" }
+
+  var rows: List<List<Text>> = [
+    ["string", "position", "measured", "baseline", "latest", "drift", "flag"],
+  ]
+  for status in statuses { rows.push(status.row(local)) }
+  unicode.format_table(rows, [:left, :right, :left, :right, :right, :right])
+}
+
+fn Status.row(self, local: Zone) -> List<Text> {
+  (some(latest), some(health)) =
+    (@jar.readings.last(), @health) else return [@string, "{@position}", "never"]
+
+  taken_at = times.format(latest.taken_at, local)
+  [
+    @string,
+    "{@position}",
+    taken_at,
+    baseline(@jar),
+    "{latest.micro_ohms}",
+    signed(health.drift),
+    health.flag.name,
+  ]
+}
+
+// A baseline that later readings may still move is marked with a ~.
+fn baseline(jar: Jar) -> Text {
+  micro_ohms = jar.baseline() else return "none"
+  if jar.readings.size < drift.baseline_readings { "~{micro_ohms}" } else { "{micro_ohms}" }
+}
+
+fn signed(permille: Permille) -> Text {
+  if permille > 0 { "+{permille}" } else { "{permille}" }
+}
