@@ -22,6 +22,7 @@ type Command =
   | swap(string: Name, position: PositionNumber, When)  // replace the jar in a position
   | flags(string: Name?)  // list the jars past the warning or failure level, with drift in permille
   | show(string: Name?)  // list every jar in service
+  | history(string: Name, position: PositionNumber)  // list a position's jars and their readings
 
 data When {
   at: Text,  // when it happened, such as 2027-01-05T09:30
@@ -62,6 +63,8 @@ fn run(folder: Path, command: Command, local: Zone) -> Text {
     :swap(string, position, when) => record(folder, string, :swap(position, when.moment(local)))
     :flags(only) => reports.flags(storage.load(folder), only, local)
     :show(only) => reports.show(storage.load(folder), only, local)
+    :history(string, position) =>
+      reports.history(storage.load(folder).string(string), position, local)
   }
 }
 

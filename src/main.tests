@@ -139,3 +139,33 @@ test "a report covers the string that's named, or else all of them" with scenari
     expect run_command("missing flags").exit_code == 3
   })
 }
+
+test "a late reading is measured against the jar that was installed when it was taken"
+    with scenarios {
+  with_ledger(() => {
+    enter_rounds()
+    enter("swap A 3 --at 2020-06-01T10:00")
+    enter("round A --at 2020-06-01T10:00 3=2000")
+    enter("round A --at 2020-06-01T09:59 3=5000")
+    enter("swap A 3 --at 2020-07-01T10:00")
+    expect_report(
+      "history A 3",
+      """
+        jar 1: installed 2020-01-01T08:00+00:00, retired 2020-06-01T10:00+00:00, baseline 4000
+        measured                reading  drift  flag
+        2020-02-01T09:00+00:00     4000      0  ok
+        2020-03-01T09:00+00:00     4040    +10  ok
+        2020-04-01T09:00+00:00     3900    -25  ok
+        2020-05-01T09:00+00:00     6400   +600  failure
+        2020-06-01T09:59+00:00     5000   +250  warning
+
+        jar 2: installed 2020-06-01T10:00+00:00, retired 2020-07-01T10:00+00:00, baseline ~2000
+        measured                reading  drift  flag
+        2020-06-01T10:00+00:00     2000      0  ok
+
+        jar 3: installed 2020-07-01T10:00+00:00, in service, baseline none
+        """,
+    )
+    expect jars("history A 4") == failure(1, "there's no position 4: the string ends at 3")
+  })
+}

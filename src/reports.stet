@@ -2,7 +2,7 @@
 import unicode
 import zone { Zone }
 import ./battery_string { BatteryString, PositionNumber }
-import ./drift { Flag, Permille }
+import ./drift { Flag, Levels, Permille }
 import ./jar { Jar }
 import ./ledger { Ledger, Name }
 import ./times
@@ -89,4 +89,35 @@ fn baseline(jar: Jar) -> Text {
 
 fn signed(permille: Permille) -> Text {
   if permille > 0 { "+{permille}" } else { "{permille}" }
+}
+
+// Lists every jar that a position has held, oldest first, each with all of its readings.
+pub fn history(string: BatteryString, position: PositionNumber, local: Zone) -> Text {
+  var sections = List<Text>()
+  for index, id in string.jars_of(position) {
+    jar = string.jars.at(id)
+    heading = "jar {index + 1}: {service(jar, local)}, baseline {baseline(jar)}\n"
+    sections.push(heading + readings_table(jar, string.levels, local))
+  }
+
+  sections.join("\n")
+}
+
+fn service(jar: Jar, local: Zone) -> Text {
+  installed = "installed {times.format(jar.installed_at, local)}"
+  retired_at = jar.retired_at else return "{installed}, in service"
+  "{installed}, retired {times.format(retired_at, local)}"
+}
+
+fn readings_table(jar: Jar, levels: Levels, local: Zone) -> Text {
+  if jar.readings.is_empty() { return "" }
+
+  var rows: List<List<Text>> = [["measured", "reading", "drift", "flag"]]
+  for index, reading in jar.readings {
+    taken_at = times.format(reading.taken_at, local)
+    drift = jar.drift_of(index)
+    rows.push([taken_at, "{reading.micro_ohms}", signed(drift), levels.flag(drift).name])
+  }
+
+  unicode.format_table(rows, [:left, :right, :right])
 }
