@@ -1,5 +1,7 @@
 // These tests run the real main on a simulated machine.
-import server/scenarios { CommandResult, read_file, run_command, write_file }
+import server/scenarios {
+  CommandResult, check_all_or_nothing, check_concurrent, read_file, run_command, write_file,
+}
 
 // Runs a scene on a machine whose ledger, in the folder "room", has a string A of three jars.
 fn with_ledger(scene: fn()) {
@@ -167,5 +169,36 @@ test "a late reading is measured against the jar that was installed when it was 
         """,
     )
     expect jars("history A 4") == failure(1, "there's no position 4: the string ends at 3")
+  })
+}
+
+// Between them, these print all that the ledger holds.
+const reads: List<Text> = ["room show", "room history A 1", "room history A 2", "room history A 3"]
+
+table Write  | arguments: Str {
+  swap       | "room swap A 3 --at 2020-06-01T10:00"
+  later_swap | "room swap A 3 --at 2020-08-01T10:00"
+  round      | "room round A --at 2020-07-01T09:00 3700 5950 4100"
+  add_string | "room add-string B 2 --at 2020-06-01T10:00"
+}
+
+test "whatever fails, a change is recorded whole or not at all" with scenarios {
+  with_ledger(() => {
+    enter_rounds()
+    check_all_or_nothing(each(Write.swap, Write.round, Write.add_string).arguments, reads: reads)
+  })
+}
+
+test "two commands at once act as if one ran after the other" with scenarios {
+  with_ledger(() => {
+    second =
+      each(Write.later_swap.arguments, Write.round.arguments, Write.swap.arguments, "room show")
+    check_concurrent(Write.swap.arguments, second, reads: reads)
+  })
+}
+
+test "whatever fails, the first string is recorded whole or not at all" with scenarios {
+  scenarios.run(main, autostart: false, settings: ["TZ=UTC"], () => {
+    check_all_or_nothing(Write.add_string.arguments, reads: ["room show B"])
   })
 }

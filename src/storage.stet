@@ -21,9 +21,15 @@ pub fn load(folder: Path) -> Ledger {
   _lock = io.lock("{folder}/", shared: true) catch e { fail Problem.unreadable("{e}") }
   var ledger = Ledger()
   wal.read(folder, log_name, record => replay(edit ledger, record)) catch e {
-    fail Problem.unreadable(e.operator_message())
+    fail if e.cause is :missing {
+      Problem.no_ledger
+    } else {
+      Problem.unreadable(e.operator_message())
+    }
   }
 
+  // An empty log is left by a first change that was interrupted.
+  if ledger.strings.is_empty() { fail Problem.no_ledger }
   ledger
 }
 
