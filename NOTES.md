@@ -9,7 +9,8 @@
 - **Should a fall in resistance be flagged?** It can mean a shorted cell. But the flag may never
   fall as drift grows, so a negative drift is shown and isn't flagged.
 - **What if a swap is recorded after readings that were taken later?** The old jar can't keep them,
-  and the new one may not inherit them, so the swap is refused.
+  and the new one may not inherit them, so the swap is refused. The spec has no way to correct a
+  reading, so `strike` was added: strike those readings, record the swap, and enter them again.
 
 ## Rules that must always hold
 1. A reading only ever belongs to the jar that was in its position when it was taken.

@@ -19,6 +19,7 @@ pub type Refusal =
   | wrong_count(listed: Int, size: Int)
   | before_first_jar(number: PositionNumber)
   | different_reading(number: PositionNumber, recorded: MicroOhms)
+  | no_such_reading(number: PositionNumber)
   | swap_too_early(number: PositionNumber, installed_at: Moment)
   | swap_before_reading(number: PositionNumber, taken_at: Moment)
 
@@ -173,6 +174,12 @@ pub fn BatteryString.record_round(edit self, taken_at: Moment, round: Round) -> 
   }
 
   if fresh.is_empty() { :already_recorded } else { :recorded }
+}
+
+// Takes back a reading that was mistyped, or was entered before the swap that preceded it.
+pub fn BatteryString.strike(edit self, number: PositionNumber, taken_at: Moment) {
+  id = @jar_at(number, taken_at)
+  if not @jars.at(id).remove_reading(taken_at) { fail Refusal.no_such_reading(number) }
 }
 
 // Retires the position's jar, and installs a new one at the same moment.

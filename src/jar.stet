@@ -53,6 +53,19 @@ pub fn Jar.add_reading(edit self, reading: Reading) {
   @readings.insert(@count_before(reading.taken_at), reading)
 }
 
+// Returns false if there's no reading at this time.
+pub fn Jar.remove_reading(edit self, time: Moment) -> Bool {
+  claim @installed_at == old @installed_at and @retired_at == old @retired_at
+  claim result or identical(self, old self)
+  claim every reading: Reading {
+    @readings.has(reading) == (reading.taken_at != time and (old @readings).has(reading))
+  }
+
+  if @reading_at(time) is none { return false }
+  _ = @readings.remove(@count_before(time))
+  true
+}
+
 pub fn Jar.retire(edit self, time: Moment) {
   proved require @retired_at is none and @installed_at < time
   proved require every reading in @readings { reading.taken_at < time }

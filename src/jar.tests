@@ -38,3 +38,10 @@ test "service includes the moment of installation, but not that of retirement" {
   jar.retire(day(3))
   expect [0, 1, 2, 3].map(n => jar.was_in_service_at(day(n))) == [false, true, true, false]
 }
+
+test "once a first reading is removed, the next one helps to set the baseline" {
+  var jar = jar_with([(1, 30), (2, 3000), (3, 3020), (4, 3010)])
+  expect jar.remove_reading(day(1))
+  expect not jar.remove_reading(day(1))
+  expect jar.baseline() == 3010
+}

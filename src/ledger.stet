@@ -15,6 +15,7 @@ pub type Action =
   | add_string(size: PositionNumber, installed_at: Moment)
   // `listed` is how many positions were gone through, if the readings were entered in order.
   | round(taken_at: Moment, readings: Round, listed: Int?)
+  | strike(position: PositionNumber, taken_at: Moment)
   | swap(position: PositionNumber, time: Moment)
 
 pub Change is Bytes { is_saved = true }
@@ -54,6 +55,10 @@ pub fn Ledger.apply(edit self, change: Change) -> Outcome {
       }
 
       string.record_round(taken_at, readings)
+    }
+    :strike(position, taken_at) => {
+      string.strike(position, taken_at)
+      :recorded
     }
     :swap(position, time) => string.swap(position, time)
   }

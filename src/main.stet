@@ -20,6 +20,7 @@ type Command =
   // enter micro-ohms for each position in order (- skips one), or as POSITION=MICRO_OHMS
   | round(string: Name, readings: List<Text>, When)
   | swap(string: Name, position: PositionNumber, When)  // replace the jar in a position
+  | strike(string: Name, position: PositionNumber, When)  // take back the reading taken at a time
   | flags(string: Name?)  // list the jars past the warning or failure level, with drift in permille
   | show(string: Name?)  // list every jar in service
   | history(string: Name, position: PositionNumber)  // list a position's jars and their readings
@@ -61,6 +62,7 @@ fn run(folder: Path, command: Command, local: Zone) -> Text {
       record(folder, string, :round(when.moment(local), typed.readings, typed.listed))
     }
     :swap(string, position, when) => record(folder, string, :swap(position, when.moment(local)))
+    :strike(string, position, when) => record(folder, string, :strike(position, when.moment(local)))
     :flags(only) => reports.flags(storage.load(folder), only, local)
     :show(only) => reports.show(storage.load(folder), only, local)
     :history(string, position) =>

@@ -172,6 +172,22 @@ test "a late reading is measured against the jar that was installed when it was 
   })
 }
 
+test "a swap that was forgotten until after the round can be put right" with scenarios {
+  with_ledger(() => {
+    enter_rounds()
+    swap = "swap A 3 --at 2020-04-20T10:00"
+    reason = "the jar in position 3 has a reading at 2020-05-01T09:00+00:00"
+    expect jars(swap) == failure(1, "{reason}. If that's of the new jar, strike it first")
+
+    enter("strike A 3 --at 2020-05-01T09:00")
+    expect jars("strike A 3 --at 2020-05-01T09:00")
+      == failure(1, "position 3 has no reading at that time")
+    enter(swap)
+    enter("round A --at 2020-05-01T09:00 3=6400")
+    expect jars("history A 3").stdout.contains("in service, baseline ~6400")
+  })
+}
+
 // Between them, these print all that the ledger holds.
 const reads: List<Text> = ["room show", "room history A 1", "room history A 2", "room history A 3"]
 
@@ -179,13 +195,17 @@ table Write  | arguments: Str {
   swap       | "room swap A 3 --at 2020-06-01T10:00"
   later_swap | "room swap A 3 --at 2020-08-01T10:00"
   round      | "room round A --at 2020-07-01T09:00 3700 5950 4100"
+  strike     | "room strike A 1 --at 2020-03-01T09:00"
   add_string | "room add-string B 2 --at 2020-06-01T10:00"
 }
 
 test "whatever fails, a change is recorded whole or not at all" with scenarios {
   with_ledger(() => {
     enter_rounds()
-    check_all_or_nothing(each(Write.swap, Write.round, Write.add_string).arguments, reads: reads)
+    check_all_or_nothing(
+      each(Write.swap, Write.round, Write.strike, Write.add_string).arguments,
+      reads: reads,
+    )
   })
 }
 

@@ -35,13 +35,14 @@ pub fn refusal(refusal: Refusal, local: Zone) -> Text {
     :before_first_jar(number) => "position {number} had no jar yet at that time"
     :different_reading(number, recorded) =>
       "position {number} already has a reading of {recorded} at that time"
+    :no_such_reading(number) => "position {number} has no reading at that time"
     :swap_too_early(number, installed_at) => {
       time = times.format(installed_at, local)
       "the jar in position {number} was installed at {time}, so a swap has to be later"
     }
     :swap_before_reading(number, taken_at) => {
       time = times.format(taken_at, local)
-      "the jar in position {number} has a reading at {time}, so a swap has to be later"
+      "the jar in position {number} has a reading at {time}. If that's of the new jar, strike it first"
     }
   }
 }
