@@ -1,6 +1,7 @@
 // Every string of a plant room, and the changes that can be made to them.
 import bytes { Bytes }
 import ./battery_string { BatteryString, Outcome, PositionNumber, Refusal, Round }
+import ./drift { Levels }
 
 pub type Name = Text where is_name(it), "can't be blank, or hold control characters"
 
@@ -17,6 +18,7 @@ pub type Action =
   | round(taken_at: Moment, readings: Round, listed: Int?)
   | strike(position: PositionNumber, taken_at: Moment)
   | swap(position: PositionNumber, time: Moment)
+  | set_levels(Levels)
 
 pub Change is Bytes { is_saved = true }
 
@@ -61,5 +63,10 @@ pub fn Ledger.apply(edit self, change: Change) -> Outcome {
       :recorded
     }
     :swap(position, time) => string.swap(position, time)
+    :set_levels(levels) => {
+      if string.levels == levels { return :already_recorded }
+      string.levels = levels
+      :recorded
+    }
   }
 }

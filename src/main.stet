@@ -4,6 +4,7 @@ import io
 import system
 import zone { Zone }
 import ./battery_string { PositionNumber }
+import ./drift { Levels }
 import ./entries
 import ./ledger { Action, Change, Name }
 import ./messages
@@ -21,6 +22,7 @@ type Command =
   | round(string: Name, readings: List<Text>, When)
   | swap(string: Name, position: PositionNumber, When)  // replace the jar in a position
   | strike(string: Name, position: PositionNumber, When)  // take back the reading taken at a time
+  | set_levels(string: Name, NewLevels)  // set the drifts at which a string's jars are flagged
   | flags(string: Name?)  // list the jars past the warning or failure level, with drift in permille
   | show(string: Name?)  // list every jar in service
   | history(string: Name, position: PositionNumber)  // list a position's jars and their readings
@@ -29,8 +31,17 @@ data When {
   at: Text,  // when it happened, such as 2027-01-05T09:30
 }
 
+data NewLevels {
+  warning: Int,  // 200 until it's set
+  failure: Int,  // 500 until it's set
+} where 0 < warning < failure, "--warning has to be above 0 and below --failure"
+
 Options is cli.Cli { folder as "LEDGER", command as "COMMAND" }
 When is cli.Cli { at as "--at TIME" }
+
+NewLevels is cli.Cli {
+  warning as "--warning PERMILLE", failure as "--failure PERMILLE"
+}
 
 // An argument that can't be used, with the message for the user.
 data BadArgument { message: Text }
@@ -63,6 +74,8 @@ fn run(folder: Path, command: Command, local: Zone) -> Text {
     }
     :swap(string, position, when) => record(folder, string, :swap(position, when.moment(local)))
     :strike(string, position, when) => record(folder, string, :strike(position, when.moment(local)))
+    :set_levels(string, NewLevels { warning, failure }) =>
+      record(folder, string, :set_levels(Levels { warning, failure }))
     :flags(only) => reports.flags(storage.load(folder), only, local)
     :show(only) => reports.show(storage.load(folder), only, local)
     :history(string, position) =>

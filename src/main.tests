@@ -122,6 +122,7 @@ test "a new jar starts with no flag, and sets a baseline of its own" with scenar
     expect_report(
       "show",
       """
+        A: warning at +200, failure at +500 permille
         string  position  measured                baseline  latest  drift  flag
         A              1  never
         A              2  2020-05-01T09:00+00:00      6010    5900    -18  ok
@@ -136,7 +137,7 @@ test "a report covers the string that's named, or else all of them" with scenari
   with_ledger(() => {
     enter("add-string 0 1 --at 2020-01-01T08:00")
     expect_report("flags 0", "1 jar: 0 failure, 0 warning, 0 ok, 1 not measured")
-    expect jars("show").stdout.lines()[1..5].map(line => line[0]) == "0AAA".bytes
+    expect jars("show").stdout.lines()[3..7].map(line => line[0]) == "0AAA".bytes
     expect jars("flags B") == failure(1, "there's no string called B")
     expect run_command("missing flags").exit_code == 3
   })
@@ -185,6 +186,29 @@ test "a swap that was forgotten until after the round can be put right" with sce
     enter(swap)
     enter("round A --at 2020-05-01T09:00 3=6400")
     expect jars("history A 3").stdout.contains("in service, baseline ~6400")
+  })
+}
+
+test "each string has its own levels, and failures are listed before greater warnings"
+    with scenarios {
+  with_ledger(() => {
+    enter_rounds()
+    enter("add-string B 1 --at 2020-01-01T08:00")
+    enter("round B --at 2020-02-01T09:00 1000")
+    enter("round B --at 2020-03-01T09:00 1100")
+    enter("set-levels A --warning 250 --failure 700")
+    enter("set-levels B --warning 50 --failure 100")
+    expect jars("set-levels B --warning 100 --failure 100").exit_code == 2
+    expect_report(
+      "flags",
+      """
+        string  position  measured                baseline  latest  drift  flag
+        B              1  2020-03-01T09:00+00:00     ~1000    1100   +100  failure
+        A              3  2020-05-01T09:00+00:00      4000    6400   +600  warning
+        4 jars: 1 failure, 1 warning, 2 ok, 0 not measured
+        """,
+    )
+    expect jars("show A").stdout.starts_with("A: warning at +250, failure at +700 permille\n")
   })
 }
 

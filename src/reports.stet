@@ -11,13 +11,15 @@ import ./times
 data Status { string: Str, position: PositionNumber, jar: read Jar, health: Health? }
 data Health { drift: Permille, flag: Flag }
 
-// Lists the positions of one string, or of all of them by name.
-fn survey(ledger: Ledger, only: Name?) -> List<Status> {
-  if only is some(name) { _ = ledger.string(name) }
+// A report covers the one string that's named, or else all of them.
+fn chosen_names(ledger: Ledger, only: Name?) -> List<Name> {
+  if only is some(name) { [name] } else { ledger.strings.keys().sorted() }
+}
 
+fn survey(ledger: Ledger, names: [Name]) -> List<Status> {
   var statuses = List<Status>()
-  for name, string in ledger.strings {
-    if only is some(wanted) and wanted != name { continue }
+  for name in names {
+    string = ledger.string(name)
     for position in 1..=string.size() {
       jar = string.jar_in_service(position)
       health = jar.latest_drift().map(drift => Health { drift, flag: string.levels.flag(drift) })
@@ -25,19 +27,26 @@ fn survey(ledger: Ledger, only: Name?) -> List<Status> {
     }
   }
 
-  statuses.sort_by(status => status.string)
   statuses
 }
 
-// Lists every jar in service.
+// Lists each string's levels, and every jar in service.
 pub fn show(ledger: Ledger, only: Name?, local: Zone) -> Text {
-  statuses = survey(ledger, only)
-  status_table(statuses, local) + summary(statuses)
+  names = chosen_names(ledger, only)
+  var heading = ""
+  for name in names {
+    levels = ledger.string(name).levels
+    heading.add("{name}: warning at +{levels.warning}, failure at +{levels.failure} permille\n")
+  }
+
+  statuses = survey(ledger, names)
+  heading + status_table(statuses, local) + summary(statuses)
 }
 
 // Lists the jars in service whose latest reading is flagged: failures first, and then by drift.
 pub fn flags(ledger: Ledger, only: Name?, local: Zone) -> Text {
-  statuses = survey(ledger, only)
+  names = chosen_names(ledger, only)
+  statuses = survey(ledger, names)
   var flagged = statuses.filter(status => status.health?.flag is some(:warning | :failure))
   flagged.sort_by(status => {
     health = status.health else panic("a flagged jar has been measured")
