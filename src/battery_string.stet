@@ -85,8 +85,8 @@ pub fn BatteryString.position(self, number: PositionNumber) -> Id<Position> {
 }
 
 // Returns every jar that the position has held, oldest first.
-pub fn BatteryString.jars_of(self, number: PositionNumber) -> [Id<Jar>] {
-  @held.members_of(@position(number))
+pub fn BatteryString.jars_of(self, position: Id<Position>) -> [Id<Jar>] {
+  @held.members_of(position)
 }
 
 pub fn BatteryString.jar_in_service(self, number: PositionNumber) -> read Jar {
@@ -100,7 +100,7 @@ fn BatteryString.jar_at(self, number: PositionNumber, time: Moment) -> Id<Jar> {
   claim if succeeds { @held.owner_of(result) == @position(number) }
   claim if succeeds { @jars.at(result).was_in_service_at(time) }
 
-  @jars_of(number).last_where(id => @jars.at(id).was_in_service_at(time))
+  @jars_of(@position(number)).last_where(id => @jars.at(id).was_in_service_at(time))
     else fail Refusal.before_first_jar(number)
 }
 

@@ -2,7 +2,7 @@ import ./helpers { day }
 
 // Returns the micro-ohms of each jar that the position has held, oldest first.
 fn BatteryString.values(self, number: PositionNumber) -> List<List<MicroOhms>> {
-  @jars_of(number).map(id => @jars.at(id).readings.map(reading => reading.micro_ohms))
+  @jars_of(@position(number)).map(id => @jars.at(id).readings.map(reading => reading.micro_ohms))
 }
 
 fn BatteryString.enter(edit self, on: Int, readings: [(PositionNumber, MicroOhms)]) -> Outcome {

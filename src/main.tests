@@ -1,6 +1,8 @@
 // These tests run the real main on a simulated machine.
+import bytes
 import server/scenarios {
-  CommandResult, check_all_or_nothing, check_concurrent, read_file, run_command, write_file,
+  CommandResult, check_all_or_nothing, check_concurrent, read_file, read_file_bytes, run_command,
+  write_file,
 }
 
 // Runs a scene on a machine whose ledger, in the folder "room", has a string A of three jars.
@@ -244,5 +246,40 @@ test "two commands at once act as if one ran after the other" with scenarios {
 test "whatever fails, the first string is recorded whole or not at all" with scenarios {
   scenarios.run(main, autostart: false, settings: ["TZ=UTC"], () => {
     check_all_or_nothing(Write.add_string.arguments, reads: ["room show B"])
+  })
+}
+
+// Only a checkpoint writes down the levels of a string that hasn't had them set.
+fn has_checkpoint() -> Bool {
+  record = bytes.encode(Change { string: "A", action: :set_levels(drift.default_levels) })
+  [0, 1].any(n => read_file_bytes("room/ledger.{n}") is some(log) and log.contains(record))
+}
+
+// Gives string A a history, and returns a round of string B that's long enough to make a checkpoint
+// due.
+fn prepare_checkpoint() -> Text {
+  enter_rounds()
+  enter("swap A 3 --at 2020-06-01T10:00")
+  enter("add-string B 400 --at 2020-01-01T08:00")
+  expect not has_checkpoint()
+  "round B --at 2020-07-01T09:00{" {Int.max_value()}".repeat(400)}"
+}
+
+test "a ledger reads the same after a checkpoint" with scenarios {
+  with_ledger(() => {
+    round = prepare_checkpoint()
+    before = [1, 2, 3].map(position => jars("history A {position}"))
+    enter(round)
+    expect has_checkpoint()
+    expect [1, 2, 3].map(position => jars("history A {position}")) == before
+  })
+}
+
+test "whatever fails during a checkpoint, no history is lost" with scenarios {
+  set_time_limit(120s)
+  with_ledger(() => {
+    // A failed checkpoint can leave the superseded file unemptied, which no reader looks at.
+    log_files: List<Text> = ["room/ledger.0", "room/ledger.1"]
+    check_all_or_nothing("room {prepare_checkpoint()}", reads: reads, ignored_files: log_files)
   })
 }

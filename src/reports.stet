@@ -103,7 +103,7 @@ fn signed(permille: Permille) -> Text {
 // Lists every jar that a position has held, oldest first, each with all of its readings.
 pub fn history(string: BatteryString, position: PositionNumber, local: Zone) -> Text {
   var sections = List<Text>()
-  for index, id in string.jars_of(position) {
+  for index, id in string.jars_of(string.position(position)) {
     jar = string.jars.at(id)
     heading = "jar {index + 1}: {service(jar, local)}, baseline {baseline(jar)}\n"
     sections.push(heading + readings_table(jar, string.levels, local))

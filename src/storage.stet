@@ -3,9 +3,13 @@ import bytes
 import io
 import server/wal
 import ./battery_string { Outcome }
+import ./checkpoint
 import ./ledger { Change, Ledger }
 
 const log_name = "ledger"
+
+// A ledger grows slowly, so at the log's usual 4 MiB it would go years without a checkpoint.
+const min_checkpoint_bytes = 4096
 
 pub type Problem =
   | no_ledger
@@ -67,6 +71,9 @@ pub fn save(folder: Path, change: Change) -> Outcome {
       reason = e.operator_message()
       fail if e.had_no_effect() { Problem.not_saved(reason) } else { Problem.maybe_saved(reason) }
     }
+
+    log.set_checkpoint_size(min_checkpoint_bytes)
+    log.checkpoint_if_due(put => checkpoint.each_change(ledger, each => put(bytes.encode(each))))
   }
 
   outcome
