@@ -1,0 +1,122 @@
+// Compares what technicians read with a plain model of the spec. The model has no jars. It keeps
+// the swaps and the readings in flat lists, and works out from their times which belong together.
+import ./helpers { day }
+import ./ledger { Action, Change }
+
+type Place = Int where 1 <= it <= 2
+type Day = Int where 0 <= it <= 9  // The string is installed on day 1.
+
+table Value | micro_ohms: Int {
+  low       | 701
+  usual     | 1000
+  nearly    | 1199
+  high      | 1200
+  very_high | 1500
+}
+
+type Step = round(Day, Value?, Value?) | swap(Place, Day) | strike(Place, Day)
+
+data Taken { place: Int, on: Int, micro_ohms: Int }
+data Model { swaps: List<(Int, Int)> = [], readings: List<Taken> = [] }
+
+fn taken_in(on: Day, first: Value?, second: Value?) -> List<Taken> {
+  var round = List<Taken>()
+  if first is some(value) {
+    round.push(Taken { place: 1, on, micro_ohms: value.micro_ohms })
+  }
+
+  if second is some(value) {
+    round.push(Taken { place: 2, on, micro_ohms: value.micro_ohms })
+  }
+
+  round
+}
+
+// Returns false if the step should be refused.
+fn Model.step(edit self, step: Step) -> Bool {
+  match step {
+    :round(on, first, second) => {
+      fresh = taken_in(on, first, second).filter(new => not @readings.has(new))
+      clashes = fresh.any(new => @readings.any(had => had.place == new.place and had.on == on))
+      if clashes or (on < 1 and not fresh.is_empty()) { return false }
+      @readings.extend(fresh)
+    }
+    :swap(place, on) => {
+      if @swaps.has((place, on)) { return true }
+      if on <= 1 or @swaps.any(had => had.0 == place and had.1 > on) { return false }
+      if @readings.any(had => had.place == place and had.on >= on) { return false }
+      @swaps.push((place, on))
+    }
+    :strike(place, on) => {
+      index = @readings.find_where(had => had.place == place and had.on == on) else return false
+      _ = @readings.remove(index)
+    }
+  }
+
+  true
+}
+
+fn Model.swaps_until(self, place: Int, on: Int) -> Int {
+  @swaps.count(had => had.0 == place and had.1 <= on)
+}
+
+// Returns "reading drift flag" for each reading of each jar that the position has held.
+fn Model.history(self, place: Int) -> List<List<Text>> {
+  List.filled_by(@swaps_until(place, 9) + 1, jar => {
+    own = @readings.filter(had => had.place == place and @swaps_until(place, had.on) == jar)
+    values = own.sorted_by(had => had.on).map(had => had.micro_ohms)
+    first = values.first_items(3).sorted()
+    values.map(value => {
+      base = if first.size == 3 { first[1] } else { first[0] }
+      permille = (value - base) * 1000 / base
+      flag = if permille >= 500 { "failure" } else if permille >= 200 { "warning" } else { "ok" }
+      "{value} {if permille > 0 { "+" } else { "" }}{permille} {flag}"
+    })
+  })
+}
+
+fn Step.action(self) -> Action {
+  match self {
+    :round(on, first, second) => {
+      readings = taken_in(on, first, second)
+      :round(day(on), Map.of(readings, taken => (taken.place, taken.micro_ohms)), none)
+    }
+    :swap(place, on) => :swap(place, day(on))
+    :strike(place, on) => :strike(place, day(on))
+  }
+}
+
+// Returns the last three cells of each of a report's rows that has this text.
+fn row_ends(report: Str, marker: Str) -> List<Text> {
+  rows = report.lines().filter(line => line.contains(marker) and not line.starts_with("jar "))
+  rows.map(row => row.words().list().last_items(3).join(" "))
+}
+
+test "the reports agree with a plain model" (steps: List<Step>) {
+  var ledger = Ledger(), model = Model {}
+  _ = ledger.apply(Change { string: "A", action: :add_string(2, day(1)) })
+  for step in steps {
+    outcome: battery_string.Outcome? = ledger.apply(Change {
+      string: "A",
+      action: step.action(),
+    }) catch _ {
+      none
+    }
+
+    expect (outcome is not none) == model.step(step)
+  }
+
+  utc = Zone.new_utc()
+  var latest = List<Text>()
+  for place in 1..=2 {
+    expected = model.history(place)
+    sections =
+      history(ledger.string("A"), place, utc).split_text("\n\n").map(jar => row_ends(jar, "1970"))
+    expect sections == expected
+    if expected[expected.size - 1].last() is some(row) { latest.push(row) }
+  }
+
+  expect row_ends(show(ledger, none, utc), "1970") == latest
+  expect row_ends(flags(ledger, none, utc), "1970").sorted()
+    == latest.filter(row => not row.ends_with("ok")).sorted()
+}
