@@ -283,3 +283,17 @@ test "whatever fails during a checkpoint, no history is lost" with scenarios {
     check_all_or_nothing("room {prepare_checkpoint()}", reads: reads, ignored_files: log_files)
   })
 }
+
+test "a damaged ledger is refused, and left as it is" with scenarios {
+  with_ledger(() => {
+    enter_rounds()
+    var log = read_file_bytes("room/ledger.0") else panic("the log starts in this file")
+    log[each(5, 35, 80, 150)] ^= 4
+    write_file("room/ledger.0", log)
+
+    damaged = failure(3, "the ledger can't be opened: the journal is damaged")
+    expect jars("flags") == damaged
+    expect jars("swap A 1 --at 2020-06-01T10:00").exit_code == 3
+    expect read_file_bytes("room/ledger.0") == log
+  })
+}

@@ -61,7 +61,7 @@ fn summary(statuses: [Status]) -> Text {
   var counts = Flag.all.reversed()
     .map(flag => "{statuses.count(status => status.health?.flag == flag)} {flag.name}")
   counts.push("{statuses.count(status => status.health is none)} not measured")
-  "{statuses.size.with_noun("jar", "jars")}: {counts.join(", ")}\n"
+  "{statuses.size} {if statuses.size == 1 { "jar" } else { "jars" }}: {counts.join(", ")}\n"
 }
 
 fn status_table(statuses: [Status], local: Zone) -> Text {
