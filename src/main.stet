@@ -48,9 +48,12 @@ data BadArgument { message: Text }
 
 // There's no default of "now", so that a command that's run again describes the same event.
 fn When.moment(self, local: Zone) -> Moment {
-  moment = times.parse(@at, local) catch e { fail BadArgument { message: "--at {e.message}" } }
+  times.parse(@at, local) catch e { fail BadArgument { message: "--at {e.message}" } }
+}
 
-  // A swap or a reading with a mistyped year would hold up every swap until then.
+// A swap or a reading with a mistyped year would hold up every swap until then.
+fn When.past_moment(self, local: Zone) -> Moment {
+  moment = @moment(local)
   now = Clock.now()
   if moment > now {
     clock = times.format(now, local)
@@ -67,12 +70,14 @@ fn record(folder: Path, string: Name, action: Action) -> Text {
 // Carries out the command, and returns what to print.
 fn run(folder: Path, command: Command, local: Zone) -> Text {
   match command {
-    :add_string(string, jars, when) => record(folder, string, :add_string(jars, when.moment(local)))
+    :add_string(string, jars, when) =>
+      record(folder, string, :add_string(jars, when.past_moment(local)))
     :round(string, words, when) => {
       typed = entries.parse(words)
-      record(folder, string, :round(when.moment(local), typed.readings, typed.listed))
+      record(folder, string, :round(when.past_moment(local), typed.readings, typed.listed))
     }
-    :swap(string, position, when) => record(folder, string, :swap(position, when.moment(local)))
+    :swap(string, position, when) =>
+      record(folder, string, :swap(position, when.past_moment(local)))
     :strike(string, position, when) => record(folder, string, :strike(position, when.moment(local)))
     :set_levels(string, NewLevels { warning, failure }) =>
       record(folder, string, :set_levels(Levels { warning, failure }))

@@ -1,8 +1,8 @@
 // These tests run the real main on a simulated machine.
 import bytes
 import server/scenarios {
-  CommandResult, check_all_or_nothing, check_concurrent, read_file, read_file_bytes, run_command,
-  write_file,
+  CommandResult, check_all_or_nothing, check_concurrent, move_clock, read_file, read_file_bytes,
+  run_command, write_file,
 }
 
 // Runs a scene on a machine whose ledger, in the folder "room", has a string A of three jars.
@@ -211,6 +211,17 @@ test "each string has its own levels, and failures are listed before greater war
         """,
     )
     expect jars("show A").stdout.starts_with("A: warning at +250, failure at +700 permille\n")
+  })
+}
+
+test "a clock that was reset stops new entries, but not reports or corrections" with scenarios {
+  with_ledger(() => {
+    enter_rounds()
+    before = jars("flags")
+    move_clock(24h * 365 * -30)
+    expect jars("flags") == before
+    expect jars("round A --at 2020-06-01T09:00 1=3000").exit_code == 2
+    enter("strike A 1 --at 2020-05-01T09:00")
   })
 }
 
