@@ -11,6 +11,8 @@
 - **What if a swap is recorded after readings that were taken later?** The old jar can't keep them,
   and the new one may not inherit them, so the swap is refused. The spec has no way to correct a
   reading, so `strike` was added: strike those readings, record the swap, and enter them again.
+- **Should a swap or a string that was entered by mistake be undone?** The spec doesn't provide for
+  it, and neither can be. A swap at the wrong position restarts that jar's baseline.
 
 ## Rules that must always hold
 1. A reading only ever belongs to the jar that was in its position when it was taken.
@@ -20,3 +22,22 @@
    the new jar with no readings. It never holds both, or neither.
 5. What the tool says is recorded survives a crash or a flat battery. What it refuses changes nothing.
 6. Running an interrupted command again never records it twice.
+
+## Other rules
+- Times are to the minute, in the computer's zone unless they have an offset. A local time that the
+  clocks skipped or showed twice is refused, and so is a date with no time of day.
+- A new string, a round or a swap that's later than the computer's clock is refused.
+- A reading taken in the very minute of a swap is the new jar's.
+- Rounds may be entered in any order. A jar's first and latest readings go by when they were taken.
+- A position's swaps are entered in order. A second swap there at the same time is a repeat.
+- A position has at most one reading at a time. The same value again is a repeat, and another value
+  is refused, along with the rest of its round.
+- A repeated change prints "already recorded" and exits with 0. A repeated strike is refused, since
+  it can't be told from one with a mistyped time.
+- A round that's entered in order is refused unless it has exactly one entry for each position.
+- Drift is rounded toward zero.
+- `flags` goes by each jar's latest reading, and exits with 0 whatever it lists.
+- A string's present levels apply to all of its readings, including those of retired jars.
+- A string starts with a jar in each position, all installed at once. It has at most 65,535 positions,
+  so that a mistyped count can't fill memory. Its name is matched exactly.
+- Only `add-string` starts a ledger. Commands on the same ledger wait for each other.
