@@ -55,7 +55,8 @@ be read or written. NOTES.md has the finer rules.
   on a damaged log.
 - That every reading of a round is stored, that a strike removes just the one that it names, and that
   a checkpoint rebuilds the same jars.
-- Reading arguments and times, and what the reports list, which is compared with a plain model.
+- Reading arguments and times, and passing them to the proved rules.
+- What the reports list, which is compared with a plain model.
 
 Each saved change is checked again by the same rules whenever the ledger is loaded. A damaged log is
 refused, but one that has lost its end, as in a copy that was cut short, reads as an earlier ledger.
