@@ -114,6 +114,60 @@ test "jars are flagged against their own baselines, worst first" with scenarios 
   })
 }
 
+test "a jar that goes bad within its first three readings stays flagged as it gets worse"
+    with scenarios {
+  scenarios.run(main, autostart: false, settings: ["TZ=UTC"], () => {
+    move_clock(24h * 365 * 5)
+    added = jars("add-string A 4 --at 2026-01-05T08:00+00:00")
+    expect added.exit_code == 0 and added.stdout == "recorded\n"
+    enter("round A --at 2026-01-05T09:00+00:00 3500 3500 5200 3600")
+    enter("round A --at 2026-04-06T09:00+00:00 5600 4300 3510 3580")
+    expect_report(
+      "flags",
+      """
+        string  position  measured                baseline  latest  drift  flag
+        A              1  2026-04-06T09:00+00:00     ~3500    5600   +600  failure
+        A              2  2026-04-06T09:00+00:00     ~3500    4300   +228  warning
+        4 jars: 1 failure, 1 warning, 2 ok, 0 not measured
+        """,
+    )
+
+    enter("round A --at 2026-07-06T09:00+00:00 6000 4400 3530 3620")
+    enter("round A --at 2026-10-05T09:00+00:00 4=3400")
+    expect_report(
+      "flags",
+      """
+        string  position  measured                baseline  latest  drift  flag
+        A              1  2026-07-06T09:00+00:00      3500    6000   +714  failure
+        A              2  2026-07-06T09:00+00:00      3500    4400   +257  warning
+        4 jars: 1 failure, 1 warning, 2 ok, 0 not measured
+        """,
+    )
+    expect_report(
+      "show",
+      """
+        A: warning at +200, failure at +500 permille
+        string  position  measured                baseline  latest  drift  flag
+        A              1  2026-07-06T09:00+00:00      3500    6000   +714  failure
+        A              2  2026-07-06T09:00+00:00      3500    4400   +257  warning
+        A              3  2026-07-06T09:00+00:00      3510    3530     +5  ok
+        A              4  2026-10-05T09:00+00:00      3580    3400    -50  ok
+        4 jars: 1 failure, 1 warning, 2 ok, 0 not measured
+        """,
+    )
+    expect_report(
+      "history A 1",
+      """
+        jar 1: installed 2026-01-05T08:00+00:00, in service, baseline 3500
+        measured                reading  drift  flag
+        2026-01-05T09:00+00:00     3500      0  ok
+        2026-04-06T09:00+00:00     5600   +600  failure
+        2026-07-06T09:00+00:00     6000   +714  failure
+        """,
+    )
+  })
+}
+
 test "a new jar starts with no flag, and sets a baseline of its own" with scenarios {
   with_ledger(() => {
     enter_rounds()
