@@ -1,5 +1,5 @@
 // One jar: when it was in service, and the readings that were taken of it in that time.
-import ./drift { MicroOhms, Permille }
+import ./drift { Levels, MicroOhms, Permille }
 
 pub data Reading { taken_at: Moment, micro_ohms: MicroOhms }
 
@@ -48,6 +48,11 @@ pub fn Jar.add_reading(edit self, reading: Reading) {
   claim @installed_at == old @installed_at and @retired_at == old @retired_at
   claim every other: Reading {
     @readings.has(other) == (other == reading or (old @readings).has(other))
+  }
+
+  // A reading that was taken after all the others is the jar's next.
+  claim if every other in old @readings { other.taken_at < reading.taken_at } {
+    @readings == old @readings + [reading]
   }
 
   @readings.insert(@count_before(reading.taken_at), reading)
@@ -99,4 +104,34 @@ pub fn Jar.latest_drift(self) -> Permille? {
   claim result == if @readings.is_empty() { none } else { some(@drift_of(@readings.size - 1)) }
 
   if @readings.is_empty() { none } else { @drift_of(@readings.size - 1) }
+}
+
+// A jar that gets worse never looks better.
+pub proof fn worse_reading_never_lowers_drift_or_flag(
+  before: Jar,
+  next: Reading,
+  after: Jar,
+  levels: Levels,
+) {
+  require after.readings == before.readings + [next]
+  require before.readings.last() is some(last) and last.micro_ohms <= next.micro_ohms
+
+  claim before.latest_drift() is some(was)
+    and after.latest_drift() is some(now)
+    and was <= now
+    and levels.flag(was).severity <= levels.flag(now).severity
+}
+
+// Whatever a jar reads next, a warning or a failure in its history isn't played down.
+pub proof fn next_reading_never_lowers_an_earlier_flag(
+  before: Jar,
+  next: Reading,
+  after: Jar,
+  levels: Levels,
+  index: Size,
+) {
+  require after.readings == before.readings + [next]
+  require index < before.readings.size
+
+  claim levels.flag(before.drift_of(index)).severity <= levels.flag(after.drift_of(index)).severity
 }
