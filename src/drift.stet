@@ -19,19 +19,15 @@ pub data Levels { warning: Int, failure: Int } where 0 < warning < failure
 
 pub const default_levels = Levels { warning: 200, failure: 500 }
 
-// Returns the median of a jar's first three readings, or the lowest while there are fewer.
+// Returns the lowest of a jar's first readings, since a failing jar and a poor probe contact both
+// read high.
 pub fn baseline(first: [MicroOhms]) -> MicroOhms {
   require 1 <= first.size <= baseline_readings
 
   claim first.has(result)
-  claim 2 * first.count(reading => reading < result) < first.size
-  claim 2 * first.count(reading => reading > result) <= first.size
+  claim every reading in first { result <= reading }
 
-  match first {
-    [a, b, c] => max(min(a, b), min(max(a, b), c))
-    [a, b] => min(a, b)
-    else => first[0]
-  }
+  first.min() else panic("there's at least one reading")
 }
 
 // Returns how far the reading is above the baseline, with any fraction of a permille dropped.

@@ -1,8 +1,8 @@
-test "the baseline is the median of three readings, in any order" {
-  expect baseline([3000, 3010, 9000]) == 3010
-  expect baseline([9000, 3000, 3010]) == 3010
-  expect baseline([3010, 9000, 3000]) == 3010
-  expect baseline([3000, 3000, 30]) == 3000
+test "the baseline is the lowest of three readings, in any order" {
+  expect baseline([3000, 3010, 9000]) == 3000
+  expect baseline([9000, 3000, 3010]) == 3000
+  expect baseline([3010, 9000, 3000]) == 3000
+  expect baseline([3000, 3000, 30]) == 30
 }
 
 test "with fewer readings, the baseline is the lowest" {

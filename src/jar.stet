@@ -85,6 +85,10 @@ pub fn Jar.baseline(self) -> MicroOhms? {
     any i in 0..min(3, @readings.size) { @readings[i].micro_ohms == base }
   }
 
+  claim if result is some(base) {
+    every i in 0..min(3, @readings.size) { base <= @readings[i].micro_ohms }
+  }
+
   if @readings.is_empty() { return none }
   first = @readings.first_items(drift.baseline_readings)
   drift.baseline(first.map(reading => reading.micro_ohms))

@@ -16,15 +16,15 @@ test "a new jar has no baseline and no drift" {
 
 test "readings after the third don't move the baseline" {
   jar = jar_with([(1, 3000), (2, 3020), (3, 2980), (4, 4500), (5, 4800)])
-  expect jar.baseline() == 3000
-  expect jar.drift_of(3) == 500
-  expect jar.latest_drift() == 600
+  expect jar.baseline() == 2980
+  expect jar.drift_of(3) == 510
+  expect jar.latest_drift() == 610
 }
 
 test "first and latest go by when a reading was taken, not when it was entered" {
   jar = jar_with([(5, 4800), (4, 4500), (1, 3000), (3, 2980), (2, 3020)])
-  expect jar.baseline() == 3000
-  expect jar.latest_drift() == 600
+  expect jar.baseline() == 2980
+  expect jar.latest_drift() == 610
 }
 
 test "a reading is found only at its own time" {
@@ -40,8 +40,9 @@ test "service includes the moment of installation, but not that of retirement" {
 }
 
 test "once a first reading is removed, the next one helps to set the baseline" {
-  var jar = jar_with([(1, 30), (2, 3000), (3, 3020), (4, 3010)])
+  var jar = jar_with([(1, 30), (2, 3010), (3, 3020), (4, 3000)])
+  expect jar.baseline() == 30
   expect jar.remove_reading(day(1))
   expect not jar.remove_reading(day(1))
-  expect jar.baseline() == 3010
+  expect jar.baseline() == 3000
 }

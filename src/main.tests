@@ -106,8 +106,8 @@ test "jars are flagged against their own baselines, worst first" with scenarios 
       "flags",
       """
         string  position  measured                baseline  latest  drift  flag
-        A              3  2020-05-01T09:00+00:00      4000    6400   +600  failure
-        A              1  2020-05-01T09:00+00:00      3000    3600   +200  warning
+        A              3  2020-05-01T09:00+00:00      3900    6400   +641  failure
+        A              1  2020-05-01T09:00+00:00      2990    3600   +204  warning
         3 jars: 1 failure, 1 warning, 1 ok, 0 not measured
         """,
     )
@@ -181,7 +181,7 @@ test "a new jar starts with no flag, and sets a baseline of its own" with scenar
         A: warning at +200, failure at +500 permille
         string  position  measured                baseline  latest  drift  flag
         A              1  never
-        A              2  2020-05-01T09:00+00:00      6010    5900    -18  ok
+        A              2  2020-05-01T09:00+00:00      6000    5900    -16  ok
         A              3  2020-05-02T10:00+00:00     ~7000    7000      0  ok
         3 jars: 0 failure, 0 warning, 2 ok, 1 not measured
         """,
@@ -210,13 +210,13 @@ test "a late reading is measured against the jar that was installed when it was 
     expect_report(
       "history A 3",
       """
-        jar 1: installed 2020-01-01T08:00+00:00, retired 2020-06-01T10:00+00:00, baseline 4000
+        jar 1: installed 2020-01-01T08:00+00:00, retired 2020-06-01T10:00+00:00, baseline 3900
         measured                reading  drift  flag
-        2020-02-01T09:00+00:00     4000      0  ok
-        2020-03-01T09:00+00:00     4040    +10  ok
-        2020-04-01T09:00+00:00     3900    -25  ok
-        2020-05-01T09:00+00:00     6400   +600  failure
-        2020-06-01T09:59+00:00     5000   +250  warning
+        2020-02-01T09:00+00:00     4000    +25  ok
+        2020-03-01T09:00+00:00     4040    +35  ok
+        2020-04-01T09:00+00:00     3900      0  ok
+        2020-05-01T09:00+00:00     6400   +641  failure
+        2020-06-01T09:59+00:00     5000   +282  warning
 
         jar 2: installed 2020-06-01T10:00+00:00, retired 2020-07-01T10:00+00:00, baseline ~2000
         measured                reading  drift  flag
@@ -260,7 +260,7 @@ test "each string has its own levels, and failures are listed before greater war
       """
         string  position  measured                baseline  latest  drift  flag
         B              1  2020-03-01T09:00+00:00     ~1000    1100   +100  failure
-        A              3  2020-05-01T09:00+00:00      4000    6400   +600  warning
+        A              3  2020-05-01T09:00+00:00      3900    6400   +641  warning
         4 jars: 1 failure, 1 warning, 2 ok, 0 not measured
         """,
     )

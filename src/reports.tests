@@ -67,7 +67,7 @@ fn Model.history(self, place: Int) -> List<List<Text>> {
     values = own.sorted_by(had => had.on).map(had => had.micro_ohms)
     first = values.first_items(3).sorted()
     values.map(value => {
-      base = if first.size == 3 { first[1] } else { first[0] }
+      base = first[0]
       permille = (value - base) * 1000 / base
       flag = if permille >= 500 { "failure" } else if permille >= 200 { "warning" } else { "ok" }
       "{value} {if permille > 0 { "+" } else { "" }}{permille} {flag}"
