@@ -21,6 +21,20 @@ test "readings after the third don't move the baseline" {
   expect jar.latest_drift() == 610
 }
 
+test "a fourth reading doesn't move the baseline, even if it's the lowest" {
+  jar = jar_with([(1, 3000), (2, 3020), (3, 3010), (4, 2400), (5, 3000)])
+  expect jar.baseline() == 3000
+  expect jar.drift_of(3) == -200
+  expect jar.latest_drift() == 0
+}
+
+test "a reading that's entered late can push the lowest out of the first three" {
+  var jar = jar_with([(1, 4500), (3, 4600), (4, 3000)])
+  expect jar.baseline() == 3000
+  jar.add_reading(Reading { taken_at: day(2), micro_ohms: 4550 })
+  expect jar.baseline() == 4500
+}
+
 test "first and latest go by when a reading was taken, not when it was entered" {
   jar = jar_with([(5, 4800), (4, 4500), (1, 3000), (3, 2980), (2, 3020)])
   expect jar.baseline() == 2980

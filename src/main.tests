@@ -168,6 +168,26 @@ test "a jar that goes bad within its first three readings stays flagged as it ge
   })
 }
 
+test "a first reading that's mistyped too low flags a healthy jar until it's struck"
+    with scenarios {
+  with_ledger(() => {
+    enter("round A --at 2020-02-01T09:00 1=3500")
+    enter("round A --at 2020-03-01T09:00 1=350")
+    enter("round A --at 2020-04-01T09:00 1=3520")
+    expect_report(
+      "flags",
+      """
+        string  position  measured                baseline  latest  drift  flag
+        A              1  2020-04-01T09:00+00:00       350    3520  +9057  failure
+        3 jars: 1 failure, 0 warning, 0 ok, 2 not measured
+        """,
+    )
+
+    enter("strike A 1 --at 2020-03-01T09:00")
+    expect_report("flags", "3 jars: 0 failure, 0 warning, 1 ok, 2 not measured")
+  })
+}
+
 test "a new jar starts with no flag, and sets a baseline of its own" with scenarios {
   with_ledger(() => {
     enter_rounds()
