@@ -18,12 +18,20 @@ the folder that holds the ledger. Readings are in micro-ohms, and drift is in pe
 The last of those prints this, with the times in your computer's zone:
 
     string  position  measured                baseline  latest  drift  flag
-    A              2  2026-10-05T09:00+00:00      3480    5400   +551  failure
-    A              4  2026-10-05T09:00+00:00      3610    4400   +218  warning
+    A              2  2026-10-05T09:00+00:00      3470    5400   +556  failure
+    A              4  2026-10-05T09:00+00:00      3600    4400   +222  warning
     4 jars: 1 failure, 1 warning, 2 ok, 0 not measured
 
 A round has an entry for each position in order, with `-` to skip one, or else `POSITION=VALUE` pairs.
-A jar's baseline is the median of its first three readings, and is shown with `~` until it has three.
+
+A jar's baseline is the lowest of its first three readings, by when they were taken. Until it has
+three, it's the lowest so far, and is shown with `~`. Later readings never move it, even lower ones.
+- A poor probe contact reads high, so one in three can't spoil a baseline.
+- One of the first three that's mistyped too low will flag a healthy jar until it's struck. That's
+  the safer mistake.
+- **A jar that's already bad at its first reading can't be detected from its own drift.**
+
+The other commands are:
 
     jars room swap A 2 --at 2026-10-06T11:30            # retire the jar, and install a new one
     jars room history A 2                               # the position's jars, with their readings
@@ -44,8 +52,12 @@ be read or written. NOTES.md has the finer rules.
 - A round takes no reading away, and gives a jar no reading but the one for its own position.
 - A swap installs a jar with no readings, retires the old one with its whole history, and touches no
   other jar. A change that's refused leaves the ledger as it was.
-- A jar's drift is the exact number of whole permille from one of its own first three readings.
+- A jar's baseline is the lowest of its own first three readings, or the lowest so far while it has
+  fewer. Its drift is the exact number of whole permille from that.
 - The flag never falls as drift grows, and rounding never changes it.
+- While the levels stay the same, a jar's next reading never lowers the flag of an earlier one. If
+  it's no lower than the last, it never lowers the jar's drift or flag either. A next reading is one
+  that was taken after all the others: one that's entered late, or a strike, can lower a flag.
 - A change is appended to the log as one record, and is only reported as newly recorded once that
   has succeeded.
 
