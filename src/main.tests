@@ -308,22 +308,21 @@ table Write  | arguments: Str {
   round      | "room round A --at 2020-07-01T09:00 3700 5950 4100"
   strike     | "room strike A 1 --at 2020-03-01T09:00"
   add_string | "room add-string B 2 --at 2020-06-01T10:00"
+  set_levels | "room set-levels A --warning 250 --failure 700"
 }
 
 test "whatever fails, a change is recorded whole or not at all" with scenarios {
+  set_time_limit(120s)
   with_ledger(() => {
     enter_rounds()
-    check_all_or_nothing(
-      each(Write.swap, Write.round, Write.strike, Write.add_string).arguments,
-      reads: reads,
-    )
+    check_all_or_nothing(each(Write.all).arguments, reads: reads)
   })
 }
 
 test "two commands at once act as if one ran after the other" with scenarios {
   with_ledger(() => {
-    second =
-      each(Write.later_swap.arguments, Write.round.arguments, Write.swap.arguments, "room show")
+    enter("round A --at 2020-03-01T09:00 3020 6010 4040")
+    second = each(Write.all.map(write => write.arguments) + ["room show"])
     check_concurrent(Write.swap.arguments, second, reads: reads)
   })
 }
@@ -334,10 +333,13 @@ test "whatever fails, the first string is recorded whole or not at all" with sce
   })
 }
 
+// A failed checkpoint can leave the superseded file unemptied, which no reader looks at.
+const log_files: List<Text> = ["room/ledger.0", "room/ledger.1"]
+
 // Only a checkpoint writes down the levels of a string that hasn't had them set.
 fn has_checkpoint() -> Bool {
   record = bytes.encode(Change { string: "A", action: :set_levels(drift.default_levels) })
-  [0, 1].any(n => read_file_bytes("room/ledger.{n}") is some(log) and log.contains(record))
+  log_files.any(file => read_file_bytes(file) is some(log) and log.contains(record))
 }
 
 // Gives string A a history, and returns a round of string B that's long enough to make a checkpoint
@@ -363,9 +365,53 @@ test "a ledger reads the same after a checkpoint" with scenarios {
 test "whatever fails during a checkpoint, no history is lost" with scenarios {
   set_time_limit(120s)
   with_ledger(() => {
-    // A failed checkpoint can leave the superseded file unemptied, which no reader looks at.
-    log_files: List<Text> = ["room/ledger.0", "room/ledger.1"]
     check_all_or_nothing("room {prepare_checkpoint()}", reads: reads, ignored_files: log_files)
+  })
+}
+
+// Gives string A a history, and pads the log with a long name until a swap will make a checkpoint
+// due. The next test fails if a change to the log's layout has made the padding wrong.
+fn fill_log_to_the_brink() {
+  enter_rounds()
+  enter("add-string {"Z".repeat(3815)} 1 --at 2020-01-01T08:00")
+  expect not has_checkpoint()
+}
+
+test "a swap that sets off a checkpoint is in it" with scenarios {
+  with_ledger(() => {
+    fill_log_to_the_brink()
+    expect run_command(Write.swap.arguments) == CommandResult { stdout: "recorded\n" }
+    expect has_checkpoint()
+    expect_report(
+      "history A 3",
+      """
+        jar 1: installed 2020-01-01T08:00+00:00, retired 2020-06-01T10:00+00:00, baseline 3900
+        measured                reading  drift  flag
+        2020-02-01T09:00+00:00     4000    +25  ok
+        2020-03-01T09:00+00:00     4040    +35  ok
+        2020-04-01T09:00+00:00     3900      0  ok
+        2020-05-01T09:00+00:00     6400   +641  failure
+
+        jar 2: installed 2020-06-01T10:00+00:00, in service, baseline none
+        """,
+    )
+    expect run_command(Write.swap.arguments) == CommandResult { stdout: "already recorded\n" }
+  })
+}
+
+test "whatever fails, a swap that sets off a checkpoint is recorded whole or not at all"
+    with scenarios {
+  set_time_limit(120s)
+  with_ledger(() => {
+    fill_log_to_the_brink()
+    check_all_or_nothing(Write.swap.arguments, reads: reads, ignored_files: log_files)
+  })
+}
+
+test "a command that runs during a checkpoint neither misses a change nor is lost" with scenarios {
+  with_ledger(() => {
+    fill_log_to_the_brink()
+    check_concurrent(Write.swap.arguments, each(Write.round.arguments, "room show"), reads: reads)
   })
 }
 
