@@ -36,7 +36,8 @@
 - A round that's entered in order is refused unless it has exactly one entry for each position.
 - Drift is rounded toward zero. A drift that equals a level counts as past it.
 - A fall in resistance is shown, as a negative drift, but isn't flagged.
-- `flags` goes by each jar's latest reading, and exits with 0 whatever it lists.
+- `flags` goes by each jar's latest reading, and exits with 0 whatever it lists. It lists failures
+  before warnings, and then the greatest drift first. Equal drifts go by string name, then position.
 - A string's present levels apply to all of its readings, including those of retired jars.
 - A string starts with a jar in each position, all installed at once. It has at most 65,535 positions,
   so that a mistyped count can't fill memory. Its name is matched exactly.

@@ -288,6 +288,29 @@ test "each string has its own levels, and failures are listed before greater war
   })
 }
 
+test "jars with equal drifts are listed by string name, and then by position" with scenarios {
+  with_ledger(() => {
+    enter("add-string 0 10 --at 2020-01-01T08:00")
+    enter("round A --at 2020-02-01T09:00 4000 2000 3000")
+    enter("round A --at 2020-03-01T09:00 5000 2501 3750")
+    enter("round 0 --at 2020-02-01T09:00 10=1000 9=8000 1=1000")
+    enter("round 0 --at 2020-04-01T09:00 10=1250 9=10000 1=1249")
+    expect_report(
+      "flags",
+      """
+        string  position  measured                baseline  latest  drift  flag
+        0              9  2020-04-01T09:00+00:00     ~8000   10000   +250  warning
+        0             10  2020-04-01T09:00+00:00     ~1000    1250   +250  warning
+        A              1  2020-03-01T09:00+00:00     ~4000    5000   +250  warning
+        A              2  2020-03-01T09:00+00:00     ~2000    2501   +250  warning
+        A              3  2020-03-01T09:00+00:00     ~3000    3750   +250  warning
+        0              1  2020-04-01T09:00+00:00     ~1000    1249   +249  warning
+        13 jars: 0 failure, 6 warning, 0 ok, 7 not measured
+        """,
+    )
+  })
+}
+
 test "a clock that was reset stops new entries, but not reports or corrections" with scenarios {
   with_ledger(() => {
     enter_rounds()

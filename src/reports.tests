@@ -14,10 +14,16 @@ table Value | micro_ohms: Int {
   very_high | 1500
 }
 
-type Step = round(Day, Value?, Value?) | swap(Place, Day) | strike(Place, Day)
+table Setting | warning: Int | failure: Int {
+  standard    | 200          | 500
+  strict      | 199          | 200
+  lax         | 500          | 1000
+}
+
+type Step = round(Day, Value?, Value?) | swap(Place, Day) | strike(Place, Day) | set_levels(Setting)
 
 data Taken { place: Int, on: Int, micro_ohms: Int }
-data Model { swaps: List<(Int, Int)> = [], readings: List<Taken> = [] }
+data Model { swaps: List<(Int, Int)> = [], readings: List<Taken> = [], levels: Setting = :standard }
 
 fn taken_in(on: Day, first: Value?, second: Value?) -> List<Taken> {
   var round = List<Taken>()
@@ -51,6 +57,7 @@ fn Model.step(edit self, step: Step) -> Bool {
       index = @readings.find_where(had => had.place == place and had.on == on) else return false
       _ = @readings.remove(index)
     }
+    :set_levels(setting) => @levels = setting
   }
 
   true
@@ -69,7 +76,14 @@ fn Model.history(self, place: Int) -> List<List<Text>> {
     values.map(value => {
       base = first[0]
       permille = (value - base) * 1000 / base
-      flag = if permille >= 500 { "failure" } else if permille >= 200 { "warning" } else { "ok" }
+      flag = if permille >= @levels.failure {
+        "failure"
+      } else if permille >= @levels.warning {
+        "warning"
+      } else {
+        "ok"
+      }
+
       "{value} {if permille > 0 { "+" } else { "" }}{permille} {flag}"
     })
   })
@@ -83,6 +97,8 @@ fn Step.action(self) -> Action {
     }
     :swap(place, on) => :swap(place, day(on))
     :strike(place, on) => :strike(place, day(on))
+    :set_levels(setting) =>
+      :set_levels(Levels { warning: setting.warning, failure: setting.failure })
   }
 }
 
@@ -90,6 +106,17 @@ fn Step.action(self) -> Action {
 fn row_ends(report: Str, marker: Str) -> List<Text> {
   rows = report.lines().filter(line => line.contains(marker) and not line.starts_with("jar "))
   rows.map(row => row.words().list().last_items(3).join(" "))
+}
+
+// Returns the position in each of a status table's rows that has a reading.
+fn row_places(report: Str) -> List<Int> {
+  rows = report.lines().filter(line => line.contains("1970"))
+  rows.filter_map(row => row.words().list()[1].to_int())
+}
+
+// Returns the drift in "reading drift flag".
+fn drift_in(row: Str) -> Int {
+  row.words().list()[1].to_int() else panic("a drift is a number")
 }
 
 test "the reports agree with a plain model" (steps: List<Step>) {
@@ -107,16 +134,24 @@ test "the reports agree with a plain model" (steps: List<Step>) {
   }
 
   utc = Zone.new_utc()
-  var latest = List<Text>()
+  var latest = List<(Int, Text)>()
   for place in 1..=2 {
     expected = model.history(place)
     sections =
       history(ledger.string("A"), place, utc).split_text("\n\n").map(jar => row_ends(jar, "1970"))
     expect sections == expected
-    if expected[expected.size - 1].last() is some(row) { latest.push(row) }
+    if expected[expected.size - 1].last() is some(row) { latest.push((place, row)) }
   }
 
-  expect row_ends(show(ledger, none, utc), "1970") == latest
-  expect row_ends(flags(ledger, none, utc), "1970").sorted()
-    == latest.filter(row => not row.ends_with("ok")).sorted()
+  shown = show(ledger, none, utc)
+  expect row_places(shown) == latest.map(((place, _)) => place)
+  expect row_ends(shown, "1970") == latest.map(((_, row)) => row)
+
+  // Within one string, a greater drift never has a lower flag, so the drift alone gives the order.
+  worst_first = latest
+    .filter(((_, row)) => not row.ends_with("ok"))
+    .sorted_by(((place, row)) => (-drift_in(row), place))
+  flagged = flags(ledger, none, utc)
+  expect row_places(flagged) == worst_first.map(((place, _)) => place)
+  expect row_ends(flagged, "1970") == worst_first.map(((_, row)) => row)
 }
