@@ -48,6 +48,31 @@ pub type BatteryString {
       }
     }
   }
+  // No position was ever empty, from when the string was installed.
+  claim every position: Id<Position> {
+    every time: Moment {
+      if @positions.has(position) and time >= @installed_at {
+        any id: Id<Jar> { @held.owner_of(id) == position and @jars.at(id).serves(time) }
+      }
+    }
+  }
+  // A jar went in with the string, or else just as another left its position.
+  claim every id: Id<Jar> {
+    if @held.owner_of(id) is some(position) {
+      start = @jars.at(id).installed_at
+      start == @installed_at
+        or (start > @installed_at and any other: Id<Jar> {
+          @held.owner_of(other) == position and @jars.at(other).retired_at == start
+        })
+    }
+  }
+  // A position's jars are listed oldest first.
+  claim every position: Id<Position> {
+    ids = @held.members_of(position)
+    every later in 0..ids.size {
+      every earlier in 0..later { left_before(@jars.at(ids[earlier]), @jars.at(ids[later])) }
+    }
+  }
 
 spec fn left_before(earlier: Jar, later: Jar) -> Bool {
   earlier.retired_at is some(end) and end <= later.installed_at
@@ -69,7 +94,25 @@ pub fn BatteryString.new(size: PositionNumber, installed_at: Moment) -> BatteryS
 fn BatteryString.add_position(edit self) {
   jar = @jars.add(Jar(@installed_at))
   position = @positions.add(Position { jar_in_service: jar })
-  @held.put(position, jar)
+  put_last(edit @held, position, jar, proof_only(@positions), proof_only(@jars))
+}
+
+// Adds a new jar to the end of a position's list. It's `Groups.put`, which doesn't claim an order.
+fn put_last(
+  edit held: Groups<Position, Jar>,
+  position: Id<Position>,
+  jar: Id<Jar>,
+  positions: ProofOnly<IdMap<Position>>,
+  jars: ProofOnly<IdMap<Jar>>,
+) {
+  proved require held.joins(positions, jars) and positions.has(position) and jars.has(jar)
+  proved require held.owner_of(jar) is none
+  claim held.members_of(position) == (old held).members_of(position) + [jar]
+  claim every other: Id<Position> {
+    other == position or held.members_of(other) == (old held).members_of(other)
+  }
+
+  held.put(position, jar)
 }
 
 pub fn BatteryString.size(self) -> Size { @positions.size() }
@@ -97,8 +140,9 @@ pub fn BatteryString.jar_in_service(self, number: PositionNumber) -> read Jar {
 
 // Returns the jar that was in the position at this time, which may since have been retired.
 fn BatteryString.jar_at(self, number: PositionNumber, time: Moment) -> Id<Jar> {
+  claim fails == (number > @size() or time < @installed_at)
   claim if succeeds { @held.owner_of(result) == @position(number) }
-  claim if succeeds { @jars.at(result).was_in_service_at(time) }
+  claim if succeeds { @jars.at(result).serves(time) }
 
   @jars_of(@position(number)).last_where(id => @jars.at(id).was_in_service_at(time))
     else fail Refusal.before_first_jar(number)
@@ -107,7 +151,7 @@ fn BatteryString.jar_at(self, number: PositionNumber, time: Moment) -> Id<Jar> {
 // True if the round has this value for the position that the jar was in at that time.
 spec fn BatteryString.measures(self, round: Round, time: Moment, id: Id<Jar>, value: Int) -> Bool {
   @held.owner_of(id) is some(position)
-    and @jars.at(id).was_in_service_at(time)
+    and @jars.at(id).serves(time)
     and round.get(@positions.position_of(position) + 1) == value
 }
 
@@ -207,7 +251,7 @@ pub fn BatteryString.swap(edit self, number: PositionNumber, time: Moment) -> Ou
 
   old_jar.retire(time)
   new_jar = @jars.add(Jar(time))
-  @held.put(position, new_jar)
+  put_last(edit @held, position, new_jar, proof_only(@positions), proof_only(@jars))
   @positions.at(position).jar_in_service = new_jar
   :recorded
 }

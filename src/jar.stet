@@ -22,7 +22,22 @@ pub type Jar {
 
 pub fn Jar.new(installed_at: Moment) -> Jar { Jar { installed_at, retired_at: none, readings: [] } }
 
+// The time in service as claims state it. It's kept apart from `was_in_service_at`, so that one
+// slip can't change both.
+pub spec fn Jar.serves(self, time: Moment) -> Bool {
+  match @retired_at {
+    none => time >= @installed_at
+    some(end) => not (time < @installed_at or time >= end)
+  }
+}
+
 pub fn Jar.was_in_service_at(self, time: Moment) -> Bool {
+  claim result == @serves(time)
+
+  // The very minute of a swap is the new jar's.
+  claim if time == @installed_at { result }
+  claim if @retired_at == time { not result }
+
   @installed_at <= time and (@retired_at is not some(end) or time < end)
 }
 
@@ -43,7 +58,7 @@ pub fn Jar.reading_at(self, time: Moment) -> Reading? {
 }
 
 pub fn Jar.add_reading(edit self, reading: Reading) {
-  proved require @was_in_service_at(reading.taken_at)
+  proved require @serves(reading.taken_at)
   proved require every other in @readings { other.taken_at != reading.taken_at }
   claim @installed_at == old @installed_at and @retired_at == old @retired_at
   claim every other: Reading {
