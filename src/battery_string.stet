@@ -148,6 +148,70 @@ fn BatteryString.jar_at(self, number: PositionNumber, time: Moment) -> Id<Jar> {
     else fail Refusal.before_first_jar(number)
 }
 
+// True if the jar is in the position with this number, or once was.
+pub spec fn BatteryString.is_jar_of(self, id: Id<Jar>, number: Int) -> Bool {
+  @held.owner_of(id) is some(position) and @positions.position_of(position) + 1 == number
+}
+
+// True if one of the jars that the position has held has this reading.
+pub spec fn BatteryString.has_reading(self, number: Int, reading: Reading) -> Bool {
+  any id: Id<Jar> {
+    @is_jar_of(id, number) and @jars.at(id).readings.has(reading)
+  }
+}
+
+// True if nothing but readings can differ: the levels are the same, each position has the same
+// jars, and each jar has the same time in service.
+pub spec fn BatteryString.has_same_jars(self, before: BatteryString) -> Bool {
+  @levels == before.levels
+    and @installed_at == before.installed_at
+    and identical(@positions, before.positions)
+    and identical(@held, before.held)
+    and every id: Id<Jar> {
+      @jars.has(id) == before.jars.has(id)
+        and if @jars.has(id) {
+          @jars.at(id).installed_at == before.jars.at(id).installed_at
+            and @jars.at(id).retired_at == before.jars.at(id).retired_at
+        }
+    }
+}
+
+// True if each of the round's positions had a jar at that time, and has no other value for it.
+pub spec fn BatteryString.accepts_round(self, taken_at: Moment, round: Round) -> Bool {
+  every number, micro_ohms in round {
+    number <= @positions.size() and taken_at >= @installed_at and every other: Reading {
+      if other.taken_at == taken_at and @has_reading(number, other) {
+        other.micro_ohms == micro_ohms
+      }
+    }
+  }
+}
+
+// True if every reading of the round is stored, each in its own position.
+pub spec fn BatteryString.has_round(self, taken_at: Moment, round: Round) -> Bool {
+  every number, micro_ohms in round { @has_reading(number, Reading { taken_at, micro_ohms }) }
+}
+
+// True if each jar has the readings that it had before, and the one that the round took of it, and
+// no others, and nothing else has changed.
+pub spec fn BatteryString.is_round_of(
+  self,
+  before: BatteryString,
+  taken_at: Moment,
+  round: Round,
+) -> Bool {
+  @has_same_jars(before) and every id: Id<Jar> {
+    every reading: Reading {
+      if before.jars.has(id) {
+        @jars.at(id).readings.has(reading)
+          == (before.jars.at(id).readings.has(reading)
+            or (reading.taken_at == taken_at
+              and before.measures(round, taken_at, id, reading.micro_ohms)))
+      }
+    }
+  }
+}
+
 // True if the round has this value for the position that the jar was in at that time.
 spec fn BatteryString.measures(self, round: Round, time: Moment, id: Id<Jar>, value: Int) -> Bool {
   @held.owner_of(id) is some(position)
@@ -155,8 +219,30 @@ spec fn BatteryString.measures(self, round: Round, time: Moment, id: Id<Jar>, va
     and round.get(@positions.position_of(position) + 1) == value
 }
 
+// True if the jar that was in the position at the time has the reading, or is down for it in
+// `fresh`.
+spec fn BatteryString.is_placed(
+  self,
+  number: Int,
+  reading: Reading,
+  fresh: Map<Id<Jar>, MicroOhms>,
+) -> Bool {
+  any id: Id<Jar> {
+    @is_jar_of(id, number)
+      and @jars.at(id).serves(reading.taken_at)
+      and (fresh.get(id) == reading.micro_ohms or @jars.at(id).readings.has(reading))
+  }
+}
+
 // Returns the round's readings that aren't recorded yet, each with the jar that it belongs to.
 fn BatteryString.unrecorded(self, taken_at: Moment, round: Round) -> Map<Id<Jar>, MicroOhms> {
+  claim succeeds == @accepts_round(taken_at, round)
+  claim if succeeds {
+    every number, micro_ohms in round {
+      @is_placed(number, Reading { taken_at, micro_ohms }, result)
+    }
+  }
+
   claim if succeeds {
     every id, micro_ohms in result {
       @measures(round, taken_at, id, micro_ohms) and @jars.at(id).reading_at(taken_at) is none
@@ -165,6 +251,10 @@ fn BatteryString.unrecorded(self, taken_at: Moment, round: Round) -> Map<Id<Jar>
 
   var fresh = Map<Id<Jar>, MicroOhms>()
   for number, micro_ohms in round {
+    invariant every done, value in round {
+      _rest.has(done) or @is_placed(done, Reading { taken_at, micro_ohms: value }, fresh)
+    }
+
     id = @jar_at(number, taken_at)
     match @jars.at(id).reading_at(taken_at) {
       none => fresh[id] = micro_ohms
@@ -179,25 +269,18 @@ fn BatteryString.unrecorded(self, taken_at: Moment, round: Round) -> Map<Id<Jar>
 
 // Gives each reading to the jar that was in its position when the round was taken.
 pub fn BatteryString.record_round(edit self, taken_at: Moment, round: Round) -> Outcome {
-  claim if fails { identical(self, old self) }
-
-  // No jar loses a reading, or gains one that the round didn't take of it.
-  claim every id: Id<Jar> {
-    if (old @jars).get(id) is some(before) {
-      every reading: Reading {
-        if before.readings.has(reading) {
-          @jars.at(id).readings.has(reading)
-        } else {
-          not @jars.at(id).readings.has(reading)
-            or (reading.taken_at == taken_at
-              and (old self).measures(round, taken_at, id, reading.micro_ohms))
-        }
-      }
-    }
+  claim succeeds == (old self).accepts_round(taken_at, round)
+  claim if succeeds { @is_round_of(old self, taken_at, round) }
+  claim if succeeds { @has_round(taken_at, round) }
+  claim if succeeds {
+    (result == :already_recorded) == (old self).has_round(taken_at, round)
   }
+
+  claim if fails or result == :already_recorded { identical(self, old self) }
 
   fresh = @unrecorded(taken_at, round)
   for id, micro_ohms in fresh {
+    invariant @has_same_jars(old self)
     invariant every other: Id<Jar> {
       if (old @jars).get(other) is some(before) {
         @jars.has(other) and every reading: Reading {
