@@ -305,8 +305,36 @@ pub fn BatteryString.record_round(edit self, taken_at: Moment, round: Round) -> 
 
 // Takes back a reading that was mistyped, or was entered before the swap that preceded it.
 pub fn BatteryString.strike(edit self, number: PositionNumber, taken_at: Moment) {
+  claim succeeds == (old self).was_measured(number, taken_at)
+  claim if succeeds { @is_strike_of(old self, number, taken_at) }
+  claim not @was_measured(number, taken_at)
+  claim if fails { identical(self, old self) }
+
   id = @jar_at(number, taken_at)
   if not @jars.at(id).remove_reading(taken_at) { fail Refusal.no_such_reading(number) }
+}
+
+// True if one of the jars that the position has held has a reading at this time.
+pub spec fn BatteryString.was_measured(self, number: Int, time: Moment) -> Bool {
+  any reading: Reading { reading.taken_at == time and @has_reading(number, reading) }
+}
+
+// True if the position's reading at that time is gone, and nothing else has changed.
+pub spec fn BatteryString.is_strike_of(
+  self,
+  before: BatteryString,
+  number: Int,
+  taken_at: Moment,
+) -> Bool {
+  @has_same_jars(before) and every id: Id<Jar> {
+    every reading: Reading {
+      if before.jars.has(id) {
+        @jars.at(id).readings.has(reading)
+          == (before.jars.at(id).readings.has(reading)
+            and not (before.is_jar_of(id, number) and reading.taken_at == taken_at))
+      }
+    }
+  }
 }
 
 // Retires the position's jar, and installs a new one at the same moment.

@@ -76,6 +76,7 @@ pub fn Jar.add_reading(edit self, reading: Reading) {
 // Returns false if there's no reading at this time.
 pub fn Jar.remove_reading(edit self, time: Moment) -> Bool {
   claim @installed_at == old @installed_at and @retired_at == old @retired_at
+  claim result == any reading in old @readings { reading.taken_at == time }
   claim result or identical(self, old self)
   claim every reading: Reading {
     @readings.has(reading) == (reading.taken_at != time and (old @readings).has(reading))
