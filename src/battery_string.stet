@@ -79,6 +79,8 @@ spec fn left_before(earlier: Jar, later: Jar) -> Bool {
 }
 
 pub fn BatteryString.new(size: PositionNumber, installed_at: Moment) -> BatteryString {
+  claim result.is_new(size, installed_at)
+
   var string = BatteryString {
     levels: drift.default_levels,
     installed_at,
@@ -87,8 +89,23 @@ pub fn BatteryString.new(size: PositionNumber, installed_at: Moment) -> BatteryS
     held: Groups.new(),
   }
 
-  for _ in 0..size { string.add_position() }
+  for count in 0..size {
+    invariant string.is_new(count, installed_at)
+
+    string.add_position()
+  }
+
   string
+}
+
+// True if the string has this many positions, the default levels, and no readings or retired jars.
+pub spec fn BatteryString.is_new(self, size: Int, installed_at: Moment) -> Bool {
+  @positions.size() == size
+    and @installed_at == installed_at
+    and @levels == drift.default_levels
+    and every id: Id<Jar> {
+      if @jars.get(id) is some(jar) { jar.retired_at is none and jar.readings.is_empty() }
+    }
 }
 
 fn BatteryString.add_position(edit self) {
@@ -118,7 +135,7 @@ fn put_last(
 pub fn BatteryString.size(self) -> Size { @positions.size() }
 
 pub fn BatteryString.position(self, number: PositionNumber) -> Id<Position> {
-  claim fails == (number > @size())
+  claim fails == (number > @positions.size())
   claim if succeeds {
     @positions.has(result) and @positions.position_of(result) == number - 1
   }
@@ -140,7 +157,7 @@ pub fn BatteryString.jar_in_service(self, number: PositionNumber) -> read Jar {
 
 // Returns the jar that was in the position at this time, which may since have been retired.
 fn BatteryString.jar_at(self, number: PositionNumber, time: Moment) -> Id<Jar> {
-  claim fails == (number > @size() or time < @installed_at)
+  claim fails == (number > @positions.size() or time < @installed_at)
   claim if succeeds { @held.owner_of(result) == @position(number) }
   claim if succeeds { @jars.at(result).serves(time) }
 
@@ -341,13 +358,12 @@ pub spec fn BatteryString.is_strike_of(
 pub fn BatteryString.swap(edit self, number: PositionNumber, time: Moment) -> Outcome {
   spec is_swapped = succeeds and result == :recorded
   claim is_swapped or identical(self, old self)
-  claim if is_swapped { @is_swap_of(old self, @position(number), time) }
+  claim if is_swapped { @is_swap_of(old self, number, time) }
+  claim (succeeds and result == :already_recorded) == (old self).was_swapped(number, time)
+  claim if succeeds { @was_swapped(number, time) }
 
   // A swap that comes after the jar's installation and all of its readings is never refused.
-  claim if number <= old @size() {
-    jar = (old @jars).at((old @positions).at((old self).position(number)).jar_in_service)
-    is_swapped == (jar.installed_at < time and jar.readings.all(each => each.taken_at < time))
-  }
+  claim is_swapped == (old self).accepts_swap(number, time)
 
   position = @position(number)
   if @held.members_of(position).any(id => @jars.at(id).retired_at == time) {
@@ -367,19 +383,37 @@ pub fn BatteryString.swap(edit self, number: PositionNumber, time: Moment) -> Ou
   :recorded
 }
 
+// True if one of the position's jars was retired at this time.
+pub spec fn BatteryString.was_swapped(self, number: Int, time: Moment) -> Bool {
+  any id: Id<Jar> { @is_jar_of(id, number) and @jars.at(id).retired_at == time }
+}
+
+// True if the time comes after the installation and all the readings of the position's present jar.
+pub spec fn BatteryString.accepts_swap(self, number: Int, time: Moment) -> Bool {
+  if not (1 <= number <= @positions.size()) { return false }
+  jar = @jars.at(@positions.at(@positions.id_at(number - 1)).jar_in_service)
+  jar.installed_at < time and every reading in jar.readings { reading.taken_at < time }
+}
+
 // True if the position has a new jar with no readings, the jar that it had before is retired with
 // its whole history, and every other jar is as it was and where it was.
-spec fn BatteryString.is_swap_of(
+pub spec fn BatteryString.is_swap_of(
   self,
   before: BatteryString,
-  position: Id<Position>,
+  number: Int,
   time: Moment,
 ) -> Bool {
+  if not (1 <= number <= before.positions.size()) { return false }
+  position = before.positions.id_at(number - 1)
+  if not @has_same_positions(before) { return false }
+
   new_id = @positions.at(position).jar_in_service
   old_id = before.positions.at(position).jar_in_service
-  not before.jars.has(new_id)
+  @levels == before.levels
+    and not before.jars.has(new_id)
     and @jars.at(new_id).installed_at == time
     and @jars.at(new_id).readings.is_empty()
+    and @jars.has(old_id)
     and @jars.at(old_id).retired_at == time
     and @jars.at(old_id).installed_at == before.jars.at(old_id).installed_at
     and @jars.at(old_id).readings == before.jars.at(old_id).readings
@@ -387,5 +421,17 @@ spec fn BatteryString.is_swap_of(
       id == new_id
         or (@held.owner_of(id) == before.held.owner_of(id)
           and (id == old_id or identical(@jars.get(id), before.jars.get(id))))
+    }
+}
+
+// True if the string was installed at the same time, and every position has the number that it had.
+pub spec fn BatteryString.has_same_positions(self, before: BatteryString) -> Bool {
+  @installed_at == before.installed_at
+    and @positions.size() == before.positions.size()
+    and every id: Id<Position> {
+      @positions.has(id) == before.positions.has(id)
+        and if @positions.has(id) {
+          @positions.position_of(id) == before.positions.position_of(id)
+        }
     }
 }
