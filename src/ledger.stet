@@ -33,7 +33,14 @@ pub fn Ledger.string(self, name: Str) -> read BatteryString {
 }
 
 pub fn Ledger.apply(edit self, change: Change) -> Outcome {
-  claim if fails { identical(self, old self) }
+  spec before = (old @strings).get(change.string)
+  claim succeeds == (is_repeat(before, change.action) or is_allowed(before, change.action))
+  claim (succeeds and result == :already_recorded) == is_repeat(before, change.action)
+  claim if succeeds and result == :recorded {
+    @strings.get(change.string) is some(after) and is_effect(before, change.action, after)
+  }
+
+  claim if fails or result == :already_recorded { identical(self, old self) }
   claim every other: Name {
     other == change.string or identical(@strings.get(other), (old @strings).get(other))
   }
@@ -47,8 +54,8 @@ pub fn Ledger.apply(edit self, change: Change) -> Outcome {
 
   match change.action {
     :add_string(size, installed_at) => {
-      is_repeat = string.size() == size and string.installed_at == installed_at
-      if is_repeat { :already_recorded } else { fail NameError.name_taken(change.string) }
+      is_same = string.size() == size and string.installed_at == installed_at
+      if is_same { :already_recorded } else { fail NameError.name_taken(change.string) }
     }
     :round(taken_at, readings, listed) => {
       // One value too few or too many would shift the later ones to their neighbours.
@@ -69,4 +76,66 @@ pub fn Ledger.apply(edit self, change: Change) -> Outcome {
       :recorded
     }
   }
+}
+
+// In these rules, `before` is the string that the change names, or none if there isn't one yet.
+
+// True if the string already shows the action. A strike leaves no trace, so it's never a repeat.
+spec fn is_repeat(before: BatteryString?, action: Action) -> Bool {
+  string = before else return false
+  match action {
+    :add_string(size, installed_at) =>
+      string.positions.size() == size and string.installed_at == installed_at
+    :round(taken_at, readings, listed) =>
+      fits(string, listed) and string.has_round(taken_at, readings)
+    :strike(_, _) => false
+    :swap(position, time) => string.was_swapped(position, time)
+    :set_levels(levels) => string.levels == levels
+  }
+}
+
+// True if an action that isn't a repeat has to be recorded, and false if it has to be refused.
+spec fn is_allowed(before: BatteryString?, action: Action) -> Bool {
+  string = before else return action is :add_string(_, _)
+  match action {
+    :add_string(_, _) => false
+    :round(taken_at, readings, listed) =>
+      fits(string, listed) and string.accepts_round(taken_at, readings)
+    :strike(position, taken_at) => string.was_measured(position, taken_at)
+    :swap(position, time) => string.accepts_swap(position, time)
+    :set_levels(_) => true
+  }
+}
+
+// A round that was entered in order has to have an entry for each position.
+spec fn fits(string: BatteryString, listed: Int?) -> Bool {
+  listed is none or listed == string.positions.size()
+}
+
+// True if `after` is what recording the action has to leave.
+spec fn is_effect(before: BatteryString?, action: Action, after: BatteryString) -> Bool {
+  string = before
+    else return action is :add_string(size, installed_at) and after.is_new(size, installed_at)
+
+  match action {
+    :add_string(_, _) => false
+    :round(taken_at, readings, _) =>
+      after.is_round_of(string, taken_at, readings) and after.has_round(taken_at, readings)
+    :strike(position, taken_at) => after.is_strike_of(string, position, taken_at)
+    :swap(position, time) => after.is_swap_of(string, position, time)
+    :set_levels(levels) => after.levels == levels
+      and after.installed_at == string.installed_at
+      and identical(after.positions, string.positions)
+      and identical(after.held, string.held)
+      and identical(after.jars, string.jars)
+  }
+}
+
+// Running a command again never records it twice. Nothing calls this: it states the rule.
+pub fn is_recorded_only_once(take ledger: Ledger, change: Change) -> Bool {
+  claim result
+
+  _ = ledger.apply(change) catch _ { return true }
+  again = ledger.apply(change) catch _ { return change.action is :strike(_, _) }
+  again is :already_recorded
 }
