@@ -1,5 +1,4 @@
 import ./helpers { day }
-import ./jar { Jar }
 import ./drift
 
 fn rebuilt(ledger: Ledger) -> Ledger {

@@ -22,6 +22,10 @@ pub type Action =
 
 pub Change is Bytes { is_saved = true }
 
+pub proof fn change_reads_back_as_written(change: Change) {
+  claim bytes.try_decode<Change>(bytes.encode(change)) == change
+}
+
 pub type NameError = no_such_string(Text) | name_taken(Text)
 
 pub type Ledger { pub readonly strings: Map<Name, BatteryString> }
@@ -41,9 +45,7 @@ pub fn Ledger.apply(edit self, change: Change) -> Outcome {
   }
 
   claim if fails or result == :already_recorded { identical(self, old self) }
-  claim every other: Name {
-    other == change.string or identical(@strings.get(other), (old @strings).get(other))
-  }
+  claim @has_same_others(old self, change.string)
 
   edit string = @strings.get(change.string) else {
     :add_string(size, installed_at) =
@@ -78,10 +80,17 @@ pub fn Ledger.apply(edit self, change: Change) -> Outcome {
   }
 }
 
+// True if every string but the one with this name is as it was.
+pub spec fn Ledger.has_same_others(self, before: Ledger, name: Name) -> Bool {
+  every other: Name {
+    other == name or identical(@strings.get(other), before.strings.get(other))
+  }
+}
+
 // In these rules, `before` is the string that the change names, or none if there isn't one yet.
 
 // True if the string already shows the action. A strike leaves no trace, so it's never a repeat.
-spec fn is_repeat(before: BatteryString?, action: Action) -> Bool {
+pub spec fn is_repeat(before: BatteryString?, action: Action) -> Bool {
   string = before else return false
   match action {
     :add_string(size, installed_at) =>
@@ -95,7 +104,7 @@ spec fn is_repeat(before: BatteryString?, action: Action) -> Bool {
 }
 
 // True if an action that isn't a repeat has to be recorded, and false if it has to be refused.
-spec fn is_allowed(before: BatteryString?, action: Action) -> Bool {
+pub spec fn is_allowed(before: BatteryString?, action: Action) -> Bool {
   string = before else return action is :add_string(_, _)
   match action {
     :add_string(_, _) => false
@@ -113,7 +122,7 @@ spec fn fits(string: BatteryString, listed: Int?) -> Bool {
 }
 
 // True if `after` is what recording the action has to leave.
-spec fn is_effect(before: BatteryString?, action: Action, after: BatteryString) -> Bool {
+pub spec fn is_effect(before: BatteryString?, action: Action, after: BatteryString) -> Bool {
   string = before
     else return action is :add_string(size, installed_at) and after.is_new(size, installed_at)
 
