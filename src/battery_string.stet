@@ -149,6 +149,13 @@ pub fn BatteryString.jars_of(self, position: Id<Position>) -> [Id<Jar>] {
   @held.members_of(position)
 }
 
+// The jar that's in the position now.
+pub spec fn BatteryString.present_jar(self, number: Int) -> Jar {
+  require 1 <= number <= @positions.size()
+
+  @jars.at(@positions.at(@positions.id_at(number - 1)).jar_in_service)
+}
+
 pub fn BatteryString.jar_in_service(self, number: PositionNumber) -> read Jar {
   claim if succeeds { result.retired_at is none }
 
@@ -391,7 +398,7 @@ pub spec fn BatteryString.was_swapped(self, number: Int, time: Moment) -> Bool {
 // True if the time comes after the installation and all the readings of the position's present jar.
 pub spec fn BatteryString.accepts_swap(self, number: Int, time: Moment) -> Bool {
   if not (1 <= number <= @positions.size()) { return false }
-  jar = @jars.at(@positions.at(@positions.id_at(number - 1)).jar_in_service)
+  jar = @present_jar(number)
   jar.installed_at < time and every reading in jar.readings { reading.taken_at < time }
 }
 

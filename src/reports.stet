@@ -1,4 +1,6 @@
 // The tables that technicians read.
+part reports_rules
+
 import unicode
 import zone { Zone }
 import ./battery_string { BatteryString, PositionNumber }
@@ -13,21 +15,55 @@ data Health { drift: Permille, flag: Flag }
 
 // A report covers the one string that's named, or else all of them.
 fn chosen_names(ledger: Ledger, only: Name?) -> List<Name> {
+  claim every name: Name { result.has(name) == is_covered(ledger, only, name) }
+  claim is_ascending(result)
+
   if only is some(name) { [name] } else { ledger.strings.keys().sorted() }
 }
 
+// Returns the status of every position of these strings, once each.
 fn survey(ledger: Ledger, names: [Name]) -> List<Status> {
+  proved require is_ascending(names)
+  claim succeeds == every name in names { ledger.strings.has(name) }
+  claim if succeeds { lists_strings(result, ledger, names) and is_by_place(result) }
+  claim if succeeds {
+    every status in result { status.is_true_of(ledger) and status.is_of_one(names) }
+  }
+
   var statuses = List<Status>()
-  for name in names {
+  for at, name in names {
+    invariant lists_strings(statuses, ledger, names[..at]) and is_by_place(statuses)
+    invariant every status in statuses {
+      status.is_true_of(ledger) and status.is_of_one(names[..at])
+    }
+
     string = ledger.string(name)
-    for position in 1..=string.size() {
-      jar = string.jar_in_service(position)
-      health = jar.latest_drift().map(drift => Health { drift, flag: string.levels.flag(drift) })
-      statuses.push(Status { string: name, position, jar, health })
+    for index in 0..string.size() {
+      invariant lists_strings(statuses, ledger, names[..at]) and is_by_place(statuses)
+      invariant lists_positions(statuses, name, index)
+      invariant every status in statuses {
+        status.is_true_of(ledger)
+          and (status.is_of_one(names[..at])
+            or (status.string == name and status.position <= index))
+      }
+
+      statuses.push(status_of(name, string, index + 1))
     }
   }
 
   statuses
+}
+
+fn status_of(name: Str, string: BatteryString, position: PositionNumber) -> Status {
+  claim succeeds == (position <= string.positions.size())
+  claim if succeeds { result.string == name and result.position == position }
+  claim if succeeds { result.shows(string) }
+
+  jar = string.jar_in_service(position)
+  proof drift_reaches_a_level_exactly(jar, string.levels.warning)
+  proof drift_reaches_a_level_exactly(jar, string.levels.failure)
+  health = jar.latest_drift().map(drift => Health { drift, flag: string.levels.flag(drift) })
+  Status { string: name, position, jar, health }
 }
 
 // Lists each string's levels, and every jar in service.
@@ -45,15 +81,54 @@ pub fn show(ledger: Ledger, only: Name?, local: Zone) -> Text {
 
 // Lists the jars in service whose latest reading is flagged: failures first, and then by drift.
 pub fn flags(ledger: Ledger, only: Name?, local: Zone) -> Text {
+  claim fails == (only is some(name) and not ledger.strings.has(name))
+  claim if succeeds {
+    any status_table(_, _) returned table { result.starts_with(table) }
+  }
+
+  // No jar that's past a level is left out.
+  claim before status_table(rows, _) {
+    every name: Name {
+      if is_covered(ledger, only, name) { lists_all_past(rows, ledger, name) }
+    }
+  }
+
+  // No other jar is listed, and each has its true drift and flag.
+  claim before status_table(rows, _) {
+    every row in rows {
+      row.is_true_of(ledger) and row.is_flagged() and (only is none or only == row.string)
+    }
+  }
+
+  claim before status_table(rows, _) { is_worst_first(rows) }
+
   names = chosen_names(ledger, only)
   statuses = survey(ledger, names)
-  var flagged = statuses.filter(status => status.health?.flag is some(:warning | :failure))
-  flagged.sort_by(status => {
+  worst_first = flagged(statuses)
+  prove every name in names { lists_all_past(worst_first, ledger, name) } by {
+    none_is_left_out(statuses, worst_first, ledger, name)
+  }
+
+  status_table(worst_first, local) + summary(statuses)
+}
+
+// Jars with the same flag and drift stay in the order that they came in.
+fn flagged(statuses: [Status]) -> List<Status> {
+  proved require is_by_place(statuses)
+  claim every row in result { row.is_flagged() and statuses.has(row) }
+  claim every status in statuses {
+    if status.is_flagged() { result.has(status) }
+  }
+
+  claim is_worst_first(result)
+
+  var rows = statuses.filter(status => status.health?.flag is some(:warning | :failure))
+  rows.sort_by(status => {
     health = status.health else panic("a flagged jar has been measured")
     (-health.flag.severity, -health.drift)
   })
 
-  status_table(flagged, local) + summary(statuses)
+  rows
 }
 
 // A jar that has no reading is counted apart, so that it isn't taken for a healthy one.
@@ -65,6 +140,13 @@ fn summary(statuses: [Status]) -> Text {
 }
 
 fn status_table(statuses: [Status], local: Zone) -> Text {
+  // The table has a heading, and then a row that names each jar, in the order given.
+  claim statuses.is_empty() or any unicode.format_table(_, _) returned table { table == result }
+  claim before unicode.format_table(rows, _) {
+    rows.size == statuses.size + 1
+      and every i, status in statuses { status.is_named_in(rows[i + 1]) }
+  }
+
   if statuses.is_empty() { return "" }
 
   var rows: List<List<Text>> = [
