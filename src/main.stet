@@ -12,6 +12,9 @@ import ./reports
 import ./storage
 import ./times
 
+// A command that's added later can't go round the ledger's rules.
+claim never uses files except [files.read, storage.load, storage.save]
+
 // Keeps the resistance readings of battery jars, in the folder LEDGER.
 data Options { folder: cli.File, command: Command }
 
@@ -69,6 +72,9 @@ fn record(folder: Path, string: Name, action: Action) -> Text {
 
 // Carries out the command, and returns what to print.
 fn run(folder: Path, command: Command, local: Zone) -> Text {
+  // A command is one change at most, so a crash can't leave half of it.
+  claim storage.save.calls.size <= 1
+
   match command {
     :add_string(string, jars, when) =>
       record(folder, string, :add_string(jars, when.past_moment(local)))

@@ -56,7 +56,7 @@ test "a bad argument exits with 2" with scenarios {
     expect jars("swap A 1 --at 2020-03-01")
       == failure(2, "--at isn't a time such as 2027-01-05T09:30 or 2027-01-05T09:30+01:00")
 
-    future = jars("swap A 1 --at 2920-03-01T10:00")
+    future = jars("{each("swap A 1", "add-string B 2", "round A 1=3000")} --at 2920-03-01T10:00")
     expect future.exit_code == 2 and future.stderr.starts_with("jars: --at is in the future")
   })
 }

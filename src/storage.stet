@@ -19,6 +19,9 @@ pub type Problem =
 
 // Reads the ledger without writing to it.
 pub fn load(folder: Path) -> Ledger {
+  claim never uses files except [files.read, io.lock]
+  claim before wal.read(_, _, _) { io.lock returned _ }
+
   require_ledger(folder)
 
   // Waiting for a writer keeps out a record that it may yet fail to sync.
@@ -46,6 +49,27 @@ pub fn save(folder: Path, change: Change) -> Outcome {
   }
 
   claim if succeeds and result == :recorded { wal.BlockingLog.append returned _ }
+
+  // The answer is the ledger's own, and isn't given from a log that a power cut could still undo.
+  claim if succeeds {
+    last Ledger.apply(_, change) returned outcome and outcome == result
+  }
+
+  claim if succeeds { wal.BlockingLog.repair returned true }
+
+  // A checkpoint can't save a change that was refused, or that the log didn't take.
+  claim before wal.BlockingLog.checkpoint_if_due(_, _) { wal.BlockingLog.append returned _ }
+
+  claim before wal.open_blocking(_, _, _) { io.lock returned _ }
+  claim never uses files except [
+    files.read,
+    io.make_folders,
+    io.lock,
+    wal.open_blocking,
+    wal.BlockingLog.repair,
+    wal.BlockingLog.append,
+    wal.BlockingLog.checkpoint_if_due,
+  ]
 
   if change.action is :add_string(_, _) {
     io.make_folders(folder) catch e { fail Problem.not_saved("{e}") }
@@ -90,6 +114,9 @@ fn require_ledger(folder: Path) {
 
 // A saved change passes the same checks as a new one. Returns false if it doesn't.
 fn replay(edit ledger: Ledger, record: [u8]) -> Bool {
+  claim result == (Ledger.apply returned _)
+  claim before Ledger.apply(_, applied) { bytes.try_decode<Change>(record) == applied }
+
   change = bytes.try_decode<Change>(record) else return false
   _ = ledger.apply(change) catch _ { return false }
   true
