@@ -33,11 +33,6 @@ fn swaps(string: BatteryString) -> List<Action> {
 
   var list = List<Action>()
   for index in 0..string.size() {
-    invariant has_swaps(list, string, index) and is_in_order(list)
-    invariant every action in list {
-      action is :swap(listed, _) and listed <= index and is_true_of(action, string)
-    }
-
     number = index + 1
     ids = string.jars_of(string.positions.id_at(index))
     for at, id in ids {

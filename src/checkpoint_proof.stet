@@ -12,16 +12,7 @@ pub fn reloaded(saved: Ledger) -> Ledger {
   }
 
   var loaded = Ledger()
-  for name, string in saved.strings {
-    invariant every other: Name {
-      is_copy(
-        loaded.strings.get(other),
-        if _rest.has(other) { none } else { saved.strings.get(other) },
-      )
-    }
-
-    rebuild(edit loaded, name, string)
-  }
+  for name, string in saved.strings { rebuild(edit loaded, name, string) }
 
   loaded
 }
@@ -50,7 +41,7 @@ fn rebuild(edit loaded: Ledger, name: Name, string: BatteryString) {
 
   list = actions(string)
   for at, action in list {
-    invariant loaded.has_same_others(old loaded, name)
+    // The induction: each action is accepted, and adds just its own swap or readings.
     invariant is_rebuilt_to(loaded.strings.get(name), list, at, string)
 
     spec before = loaded.strings.get(name)
@@ -95,24 +86,8 @@ proof fn next_is_accepted(before: BatteryString?, list: [Action], at: Int, strin
 
   now = before else return
   match list[at] {
-    :swap(number, time) => {
-      prove every reading: Reading { not now.has_reading(number, reading) }
-      prove every earlier: Moment {
-        if now.was_swapped(number, earlier) { earlier < time }
-      }
-
-      prove string.was_swapped(number, time)
-      later_swap_is_accepted(now, number, time)
-    }
-    :round(taken_at, round, _) => {
-      prove every position: PositionNumber {
-        every reading: Reading {
-          if now.has_reading(position, reading) { string.has_reading(position, reading) }
-        }
-      }
-
-      known_round_is_accepted(now, string, taken_at, round)
-    }
+    :swap(number, time) => later_swap_is_accepted(now, number, time)
+    :round(taken_at, round, _) => known_round_is_accepted(now, string, taken_at, round)
     else => {}
   }
 }

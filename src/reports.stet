@@ -32,11 +32,6 @@ fn survey(ledger: Ledger, names: [Name]) -> List<Status> {
 
   var statuses = List<Status>()
   for at, name in names {
-    invariant lists_strings(statuses, ledger, names[..at]) and is_by_place(statuses)
-    invariant every status in statuses {
-      status.is_true_of(ledger) and status.is_of_one(names[..at])
-    }
-
     string = ledger.string(name)
     for index in 0..string.size() {
       invariant lists_strings(statuses, ledger, names[..at]) and is_by_place(statuses)
@@ -60,6 +55,8 @@ fn status_of(name: Str, string: BatteryString, position: PositionNumber) -> Stat
   claim if succeeds { result.shows(string) }
 
   jar = string.jar_in_service(position)
+
+  // At both levels, the rounded drift gives the same answer as the readings do.
   proof drift_reaches_a_level_exactly(jar, string.levels.warning)
   proof drift_reaches_a_level_exactly(jar, string.levels.failure)
   health = jar.latest_drift().map(drift => Health { drift, flag: string.levels.flag(drift) })

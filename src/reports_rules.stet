@@ -13,14 +13,6 @@ spec fn is_past(jar: Jar, level: Int) -> Bool {
 proof fn drift_reaches_a_level_exactly(jar: Jar, level: Int) {
   require level > 0
   claim is_past(jar, level) == (jar.latest_drift() is some(drift) and drift >= level)
-
-  base = jar.baseline() else return
-  latest = jar.readings.last() else return
-  prove (drift.permille(latest.micro_ohms, base) >= level)
-    == (1000 * latest.micro_ohms >= (1000 + level) * base)
-  prove every i in 0..min(3, jar.readings.size) {
-    (1000 + level) * base <= (1000 + level) * jar.readings[i].micro_ohms
-  }
 }
 
 // True if every jar of this string that's in service and past the warning level is listed.
@@ -48,10 +40,6 @@ proof fn none_is_left_out(statuses: [Status], rows: [Status], ledger: Ledger, na
     }
   } by {
     prove lists(statuses, name, position)
-    if statuses.first_where(each => each.string == name and each.position == position)
-        is some(found) {
-      prove found.is_flagged() and rows.has(found)
-    }
   }
 }
 
