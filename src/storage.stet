@@ -115,6 +115,7 @@ fn require_ledger(folder: Path) {
 // A saved change passes the same checks as a new one. Returns false if it doesn't.
 fn replay(edit ledger: Ledger, record: [u8]) -> Bool {
   claim result == (Ledger.apply returned _)
+  claim (Ledger.apply called) == (bytes.try_decode<Change>(record) is not none)
   claim before Ledger.apply(_, applied) { bytes.try_decode<Change>(record) == applied }
 
   change = bytes.try_decode<Change>(record) else return false
