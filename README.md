@@ -47,28 +47,49 @@ The exit code is 1 if the ledger refuses the command, 2 for a bad argument, and 
 be read or written. NOTES.md has the finer rules.
 
 ## What's proved
-- A jar only holds readings from its time in service. No position ever holds two jars at once, and
-  each has one in service.
-- A round takes no reading away, and gives a jar no reading but the one for its own position.
+**Jars and changes.** These hold of `Ledger.apply`, which makes every change, whether new or loaded.
+- From a string's installation on, each position held exactly one jar at every moment. A jar only
+  holds readings from its time in service, and the minute of a swap is the new jar's.
+- A round stores each of its readings with the jar that was in that position at the time, and changes
+  nothing else. It's refused just when it has the wrong number of entries, names a position that had
+  no jar then, or contradicts a recorded reading.
+- A strike removes the one reading that it names, and is refused only if there's none.
 - A swap installs a jar with no readings, retires the old one with its whole history, and touches no
-  other jar. A change that's refused leaves the ledger as it was.
+  other jar. It's recorded just when it comes after the old jar's installation and all its readings.
+- A new string has no readings or retired jars, and the default levels. Setting levels changes only
+  the levels.
+- A change reaches no other string. One that's refused, or already recorded, leaves the ledger as it
+  was, and making a change twice in a row never records it twice.
+- Each value that's typed in a round is given to the position that it was typed for. That a
+  well-formed round is never rejected as a bad argument is only tested.
+
+**Drift and flags.**
 - A jar's baseline is the lowest of its own first three readings, or the lowest so far while it has
   fewer. Its drift is the exact number of whole permille from that.
 - The flag never falls as drift grows, and rounding never changes it.
 - While the levels stay the same, a jar's next reading never lowers the flag of an earlier one. If
   it's no lower than the last, it never lowers the jar's drift or flag either. A next reading is one
   that was taken after all the others: one that's entered late, or a strike, can lower a flag.
-- A change is appended to the log as one record, and is only reported as newly recorded once that
-  has succeeded.
+- `flags` has one row for each jar in service whose latest reading is past a level, and no others.
+  Failures come first, then the greater drifts, and ties go by string and position. The proof covers
+  the string and position that each row names. Writing out its other cells is only tested.
+
+**Saving.** These stop at the calls of the write-ahead log.
+- A command saves at most one change, as one record, which reads back as it was written. It's only
+  reported as newly recorded once the log has taken it. Nothing else is written but a checkpoint, the
+  folder and the log's own upkeep, and a report writes nothing.
+- Applying a checkpoint's changes to an empty ledger refuses none, and rebuilds every string with the
+  same levels, and every position with the same jars and readings. The loops that hand those changes
+  to the log, and take them back, are only tested.
 
 ## What's only tested
-- Recovery. A simulation tries a kill, a power cut and a failing disk at the file operations of a
-  swap, a round, a strike, a new string and a checkpoint. Commands are also run at the same time, and
-  on a damaged log.
-- That every reading of a round is stored, that a strike removes just the one that it names, and that
-  a checkpoint rebuilds the same jars.
-- Reading arguments and times, and passing them to the proved rules.
-- What the reports list, which is compared with a plain model.
+- Recovery. A simulation tries a kill, a power cut and a failing disk at the file operations of every
+  kind of change, and of a checkpoint that's set off by a round or by a swap. Commands are also run at
+  the same time, during a checkpoint too, and on a damaged log.
+- Reading the other arguments and times, refusing a time in the future, and passing them to the
+  proved rules.
+- What `show` and `history` list, which is compared with a plain model, and the reports' totals.
 
+## What's checked at run time
 Each saved change is checked again by the same rules whenever the ledger is loaded. A damaged log is
 refused, but one that has lost its end, as in a copy that was cut short, reads as an earlier ledger.
