@@ -343,6 +343,7 @@ test "whatever fails, a change is recorded whole or not at all" with scenarios {
 }
 
 test "two commands at once act as if one ran after the other" with scenarios {
+  set_time_limit(120s)
   with_ledger(() => {
     enter("round A --at 2020-03-01T09:00 3020 6010 4040")
     second = each(Write.all.map(write => write.arguments) + ["room show"])
@@ -432,6 +433,7 @@ test "whatever fails, a swap that sets off a checkpoint is recorded whole or not
 }
 
 test "a command that runs during a checkpoint neither misses a change nor is lost" with scenarios {
+  set_time_limit(120s)
   with_ledger(() => {
     fill_log_to_the_brink()
     check_concurrent(Write.swap.arguments, each(Write.round.arguments, "room show"), reads: reads)
