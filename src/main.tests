@@ -2,7 +2,7 @@
 import bytes
 import server/scenarios {
   CommandResult, check_all_or_nothing, check_concurrent, move_clock, read_file, read_file_bytes,
-  run_command, write_file,
+  remove_file, run_command, write_file,
 }
 
 // Runs a scene on a machine whose ledger, in the folder "room", has a string A of three jars.
@@ -451,5 +451,13 @@ test "a damaged ledger is refused, and left as it is" with scenarios {
     expect jars("flags") == damaged
     expect jars("swap A 1 --at 2020-06-01T10:00").exit_code == 3
     expect read_file_bytes("room/ledger.0") == log
+  })
+}
+
+test "a ledger that was copied without its second file isn't taken for no ledger" with scenarios {
+  with_ledger(() => {
+    enter_rounds()
+    remove_file("room/ledger.1")
+    expect jars("flags") == failure(3, "the ledger can't be opened: its file ledger.1 is missing")
   })
 }
