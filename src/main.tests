@@ -461,3 +461,47 @@ test "a ledger that was copied without its second file isn't taken for no ledger
     expect jars("flags") == failure(3, "the ledger can't be opened: its file ledger.1 is missing")
   })
 }
+
+type Fate = kept | emptied | removed
+
+fn Fate.befall(self, file: Str) {
+  match self {
+    :kept => {}
+    :emptied => write_file(file, "")
+    :removed => remove_file(file)
+  }
+}
+
+test "whichever files are lost, a ledger is read whole or refused, and is only absent if it's empty"
+    with scenarios {
+  with_ledger(() => {
+    fill_log_to_the_brink()
+
+    // A checkpoint moves the records to the other file.
+    is_moved = each(false, true)
+    if is_moved { expect run_command(Write.swap.arguments).exit_code == 0 }
+    expect has_checkpoint() == is_moved
+
+    report = each("flags A", "show A", "history A 3")
+    intact = jars(report)
+    log = each(Fate.all)
+    spare = each(Fate.all)
+    log.befall(log_files[if is_moved { 1 } else { 0 }])
+    spare.befall(log_files[if is_moved { 0 } else { 1 }])
+
+    answer = jars(report)
+    if log is :kept and spare is not :removed {
+      expect answer == intact
+    } else if log is :kept or spare is :kept {
+      expect answer.exit_code == 3 and answer.stdout == ""
+      expect answer.stderr.starts_with("jars: the ledger can't be opened: ")
+    } else {
+      expect answer == failure(3, "there's no ledger in that folder (add-string starts one)")
+    }
+
+    // Nothing starts a new ledger over what's left of the old one.
+    added = jars("add-string B 1 --at 2020-01-01T08:00")
+    expect added.exit_code == if log is not :kept and spare is :kept { 3 } else { 0 }
+    if log is :kept { expect jars(report) == intact }
+  })
+}
