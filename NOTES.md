@@ -42,3 +42,5 @@
 - A string starts with a jar in each position, all installed at once. It has at most 65,535 positions,
   so that a mistyped count can't fill memory. Its name is matched exactly.
 - Only `add-string` starts a ledger. Commands on the same ledger wait for each other.
+- A ledger is two files, ledger.0 and ledger.1. If one is missing, reports are refused, and name it. A
+  change puts it back if it was the spare, and is refused if it held the records.

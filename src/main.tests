@@ -475,19 +475,24 @@ fn Fate.befall(self, file: Str) {
 test "whichever files are lost, a ledger is read whole or refused, and is only absent if it's empty"
     with scenarios {
   with_ledger(() => {
-    fill_log_to_the_brink()
+    enter_rounds()
 
-    // A checkpoint moves the records to the other file.
+    // A long name sets off a checkpoint, which moves the records to the other file.
     is_moved = each(false, true)
-    if is_moved { expect run_command(Write.swap.arguments).exit_code == 0 }
-    expect has_checkpoint() == is_moved
+    if is_moved {
+      enter("add-string {"Z".repeat(5000)} 1 --at 2020-01-01T08:00")
+    }
+
+    log_file = log_files[if is_moved { 1 } else { 0 }]
+    spare_file = log_files[if is_moved { 0 } else { 1 }]
+    expect (read_file_bytes(log_file) else []).size > (read_file_bytes(spare_file) else []).size
 
     report = each("flags A", "show A", "history A 3")
     intact = jars(report)
     log = each(Fate.all)
     spare = each(Fate.all)
-    log.befall(log_files[if is_moved { 1 } else { 0 }])
-    spare.befall(log_files[if is_moved { 0 } else { 1 }])
+    log.befall(log_file)
+    spare.befall(spare_file)
 
     answer = jars(report)
     if log is :kept and spare is not :removed {

@@ -29,7 +29,7 @@ pub fn load(folder: Path) -> Ledger {
   var ledger = Ledger()
   wal.read(folder, log_name, record => replay(edit ledger, record)) catch e {
     fail if e.cause is :missing {
-      Problem.no_ledger
+      missing_file_problem(folder)
     } else {
       Problem.unreadable(e.operator_message())
     }
@@ -110,6 +110,19 @@ fn require_ledger(folder: Path) {
   }
 
   if not is_there { fail Problem.no_ledger }
+}
+
+// The log is two files, and both are made before either is written. So an empty one on its own is
+// left by a first change that was interrupted, and any other is part of a ledger.
+fn missing_file_problem(folder: Path) -> Problem {
+  for (number, other) in [(0, 1), (1, 0)] {
+    found = io.stat("{folder}/{log_name}.{number}") catch e { return :unreadable("{e}") }
+    if found is some(file) and file.size > 0 {
+      return :unreadable("its file {log_name}.{other} is missing")
+    }
+  }
+
+  :no_ledger
 }
 
 // A saved change passes the same checks as a new one. Returns false if it doesn't.
