@@ -75,6 +75,15 @@ fn run(folder: Path, command: Command, local: Zone) -> Text {
   // A command is one change at most, so a crash can't leave half of it.
   claim storage.save.calls.size <= 1
 
+  // A report writes nothing, and any other command says truly what became of its change.
+  spec is_report = command is :flags(_) | :show(_) | :history(_, _)
+  claim if is_report { storage.save never called }
+  claim if succeeds and not is_report {
+    any storage.save(_, _) returned outcome {
+      result == if outcome == :recorded { "recorded\n" } else { "already recorded\n" }
+    }
+  }
+
   match command {
     :add_string(string, jars, when) =>
       record(folder, string, :add_string(jars, when.past_moment(local)))
