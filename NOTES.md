@@ -4,7 +4,19 @@
 - **Should a reading that's entered late be able to lower a flag?** The first three go by when they
   were taken, so a late entry among them pushes the third out. If that was the lowest, the baseline
   rises and flags can fall. Rules 7 and 8 are taken to be about a reading that was taken after all of
-  the jar's others, so the late entry is accepted.
+  the jar's others, so the late entry is accepted. A jar that read 4000, 4000, 3000 and 4600 is a
+  failure, and becomes ok once an earlier 4000 is entered. The command could warn of that, or refuse.
+- **Should a mistaken swap be correctable?** A swap at the wrong position takes a failed jar off `flags`
+  for good, since its next reading becomes a new baseline. And a forgotten swap can't be entered once
+  a later one is recorded there, so two jars' readings stay under one. Mending either would take a
+  command that undoes a swap.
+- **Should a ledger that has lost its end be noticed?** A copy that was cut short looks like a crash,
+  so reports show the earlier ledger with no warning, and can leave out a failure. Telling the two
+  apart would take a second file that notes the log's length after each change.
+- **Should a time with a digit missing be refused?** `2026-1-5T9:30` is accepted, but so is `09:3`,
+  as 09:03. A swap with such a typo can't be undone. Every field could be made to need all its digits.
+- **Should names that look alike be one string?** "A" and "A " are two strings, and their rows in a
+  report can't be told apart. `add-string` could refuse the second.
 
 ## Rules that must always hold
 1. A reading only ever belongs to the jar that was in its position when it was taken.

@@ -85,7 +85,7 @@ be read or written. NOTES.md has the finer rules.
 ## What's only tested
 - Recovery. A simulation tries a kill, a power cut and a failing disk at the file operations of every
   kind of change, and of a checkpoint that's set off by a round or by a swap. Commands are also run at
-  the same time, during a checkpoint too, and on a damaged log.
+  the same time, during a checkpoint too, and on a log that's damaged or has lost a file.
 - Reading the other arguments and times, refusing a time in the future, and passing them to the
   proved rules.
 - What `show` and `history` list, which is compared with a plain model, and the reports' totals.
