@@ -265,6 +265,28 @@ test "a swap that was forgotten until after the round can be put right" with sce
   })
 }
 
+test "a failed jar that a mistaken swap hid is flagged once the swap is struck" with scenarios {
+  scenarios.run(main, autostart: false, settings: ["TZ=UTC"], () => {
+    move_clock(24h * 365 * 5)
+    added = jars("add-string A 2 --at 2026-01-05T08:00+00:00")
+    expect added.exit_code == 0 and added.stdout == "recorded\n"
+    enter("round A --at 2026-01-05T09:00+00:00 3500 3500")
+    enter("swap A 1 --at 2026-04-07T09:30+00:00")
+    enter("round A --at 2026-07-06T09:00+00:00 5800 3520")
+    expect_report("flags", "2 jars: 0 failure, 0 warning, 2 ok, 0 not measured")
+
+    enter("strike-swap A 1 --at 2026-04-07T09:30+00:00")
+    expect_report(
+      "flags",
+      """
+        string  position  measured                baseline  latest  drift  flag
+        A              1  2026-07-06T09:00+00:00     ~3500    5800   +657  failure
+        2 jars: 1 failure, 0 warning, 1 ok, 0 not measured
+        """,
+    )
+  })
+}
+
 test "each string has its own levels, and failures are listed before greater warnings"
     with scenarios {
   with_ledger(() => {
