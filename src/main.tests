@@ -287,6 +287,54 @@ test "a failed jar that a mistaken swap hid is flagged once the swap is struck" 
   })
 }
 
+type Place = Int where 1 <= it <= 2
+type Month = Int where 2 <= it <= 6
+type Value = Int where 1 <= it <= 9
+
+// What happened to one position at the start of a month. A swap comes before a reading.
+data Visit { is_swapped: Bool, value: Value? }
+
+fn start_of(month: Int) -> Text { "2020-0{month}-01T09:00" }
+
+// Starts a ledger in the folder, and enters each position's visits from February on.
+fn enter_visits(folder: Str, visits: [[Visit; 5]; 2]) {
+  expect run_command("{folder} add-string A 2 --at {start_of(1)}").exit_code == 0
+  for index, own in visits {
+    for at, visit in own {
+      when = "--at {start_of(at + 2)}"
+      if visit.is_swapped {
+        expect run_command("{folder} swap A {index + 1} {when}").stdout == "recorded\n"
+      }
+
+      if visit.value is some(value) {
+        expect run_command("{folder} round A {index + 1}={value}000 {when}").stdout == "recorded\n"
+      }
+    }
+  }
+}
+
+test "once swaps are struck, every report is that of a ledger that never had them" (
+  visits: [[Visit; 5]; 2],
+  strikes: [(Place, Month); 4],
+) with scenarios {
+  scenarios.run(main, autostart: false, settings: ["TZ=UTC"], () => {
+    enter_visits("room", visits)
+    var left = visits
+    for (place, month) in strikes {
+      edit visit = left[place - 1][month - 2]
+      struck = jars("strike-swap A {place} --at {start_of(month)}")
+      expect (struck.exit_code, struck.stdout)
+        == if visit.is_swapped { (0, "recorded\n") } else { (1, "") }
+      visit.is_swapped = false
+    }
+
+    enter_visits("twin", left)
+    for report in ["flags", "show", "history A 1", "history A 2"] {
+      expect jars(report) == CommandResult { stdout: run_command("twin {report}").stdout }
+    }
+  })
+}
+
 test "each string has its own levels, and failures are listed before greater warnings"
     with scenarios {
   with_ledger(() => {
