@@ -6,15 +6,11 @@
   rises and flags can fall. Rules 7 and 8 are taken to be about a reading that was taken after all of
   the jar's others, so the late entry is accepted. A jar that read 4000, 4000, 3000 and 4600 is a
   failure, and becomes ok once an earlier 4000 is entered. The command could warn of that, or refuse.
-- **Should a mistaken swap be correctable?** A swap at the wrong position takes a failed jar off `flags`
-  for good, since its next reading becomes a new baseline. And a forgotten swap can't be entered once
-  a later one is recorded there, so two jars' readings stay under one. Mending either would take a
-  command that undoes a swap.
 - **Should a ledger that has lost its end be noticed?** A copy that was cut short looks like a crash,
   so reports show the earlier ledger with no warning, and can leave out a failure. Telling the two
   apart would take a second file that notes the log's length after each change.
 - **Should a time with a digit missing be refused?** `2026-1-5T9:30` is accepted, but so is `09:3`,
-  as 09:03. A swap with such a typo can't be undone. Every field could be made to need all its digits.
+  as 09:03. Every field could be made to need all its digits.
 - **Should names that look alike be one string?** "A" and "A " are two strings, and their rows in a
   report can't be told apart. `add-string` could refuse the second.
 
@@ -30,6 +26,11 @@
 7. While a string's levels stay the same, a jar's next reading, if it's no lower than its last, never
    lowers its drift or its flag.
 8. A jar's next reading, whatever it is, never lowers the flag of one of its earlier readings.
+9. After a swap is struck, every report is what it would be if the ledger held the same readings and
+   other swaps, but not that one. No reading is lost, changed or doubled.
+10. After an interrupted `strike-swap`, the position holds both jars as they were, or the one joined
+    jar, never a mix. Running it again never takes back a second swap.
+11. Every ledger that an earlier version could open still opens, and gives the same reports.
 
 ## Other rules
 - Times are to the minute, in the computer's zone unless they have an offset. A local time that the
@@ -40,11 +41,13 @@
 - A position's swaps are entered in order. A second swap there at the same time is a repeat.
 - A swap at or before one of the old jar's readings is refused. If those readings are of the new jar,
   strike them, record the swap, and enter them again.
-- A swap or a string can't be undone. A swap at the wrong position restarts that jar's baseline.
+- `strike-swap` is refused unless the position has a swap in that minute, and the string's installation
+  isn't one. A struck swap leaves no trace in the reports, and may be entered again like any other.
+- A string can't be undone.
 - A position has at most one reading at a time. The same value again is a repeat, and another value
   is refused, along with the rest of its round.
-- A repeated change prints "already recorded" and exits with 0. A repeated strike is refused, since
-  it can't be told from one with a mistyped time.
+- A repeated change prints "already recorded" and exits with 0. A repeated `strike` or `strike-swap`
+  is refused, since it can't be told from one with a mistyped time.
 - A round that's entered in order is refused unless it has exactly one entry for each position.
 - Drift is rounded toward zero. A drift that equals a level counts as past it.
 - A fall in resistance is shown, as a negative drift, but isn't flagged.

@@ -37,6 +37,7 @@ The other commands are:
     jars room history A 2                               # the position's jars, with their readings
     jars room show                                      # every jar in service
     jars room strike A 4 --at 2026-10-05T09:00          # take back a mistyped reading
+    jars room strike-swap A 2 --at 2026-10-06T11:30     # take back a mistaken swap
     jars room set-levels A --warning 250 --failure 400  # they start at 200 and 500
 
 **After a crash or a flat battery, run the same command again.** The change was saved whole or not at

@@ -22,8 +22,9 @@ pub type Refusal =
   | no_such_reading(number: PositionNumber)
   | swap_too_early(number: PositionNumber, installed_at: Moment)
   | swap_before_reading(number: PositionNumber, taken_at: Moment)
+  | no_such_swap(number: PositionNumber)
 
-// Positions and jars are never removed, so their ids stay valid.
+// Positions are never removed, and a jar only is when the swap that retired it is struck.
 pub type BatteryString {
   pub levels: Levels,
   pub readonly installed_at: Moment,  // when its first jars went in
@@ -130,6 +131,14 @@ fn put_last(
   }
 
   held.put(position, jar)
+}
+
+// Takes a jar out of a position's list. `Groups.remove_member` would move the last one into the
+// gap.
+fn remove_in_order(edit held: Groups<Position, Jar>, position: Id<Position>, jar: Id<Jar>) {
+  for id in held.remove_owner(position) {
+    if id != jar { held.put(position, id) }
+  }
 }
 
 pub fn BatteryString.size(self) -> Size { @positions.size() }
@@ -440,5 +449,44 @@ pub spec fn BatteryString.has_same_positions(self, before: BatteryString) -> Boo
         and if @positions.has(id) {
           @positions.position_of(id) == before.positions.position_of(id)
         }
+    }
+}
+
+// Takes back a swap, so that the jar that it retired and the jar that it installed are one jar.
+pub fn BatteryString.strike_swap(edit self, number: PositionNumber, time: Moment) {
+  claim succeeds == (old self).was_swapped(number, time)
+  claim if succeeds { @is_swap_strike_of(old self, number, time) }
+  claim if fails { identical(self, old self) }
+
+  position = @position(number)
+  retired = @jars_of(position).first_where(id => @jars.at(id).retired_at == time)
+    else fail Refusal.no_such_swap(number)
+  installed = @jar_at(number, time)
+
+  remove_in_order(edit @held, position, retired)
+  earlier = @jars.remove(retired) else panic("a position's jars are all in the string")
+  @jars.at(installed).absorb(earlier)
+}
+
+// True if that one swap is gone, and every position has the other swaps and the readings that it
+// had.
+pub spec fn BatteryString.is_swap_strike_of(
+  self,
+  before: BatteryString,
+  number: Int,
+  time: Moment,
+) -> Bool {
+  @levels == before.levels
+    and @has_same_positions(before)
+    and every each: PositionNumber {
+      every at: Moment {
+        @was_swapped(each, at)
+          == (before.was_swapped(each, at) and not (each == number and at == time))
+      }
+    }
+    and every each: PositionNumber {
+      every reading: Reading {
+        @has_reading(each, reading) == before.has_reading(each, reading)
+      }
     }
 }

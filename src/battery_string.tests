@@ -67,3 +67,38 @@ test "a swap has to come after the jar's installation and its readings" {
   expect string.swap(2, day(5)) fails :no_such_position(2, 1)
   expect string.values(1) == [[3100]]
 }
+
+test "any of a position's swaps can be struck, and the other jars keep their order" {
+  var string = BatteryString(2, day(1))
+  for on in [2, 3, 4] { _ = string.swap(1, day(on)) }
+  _ = string.swap(2, day(2))
+  for on in 1..=4 { _ = string.enter(on, [(1, on), (2, on)]) }
+
+  (struck, expected): (Int, List<List<MicroOhms>>) =
+    each((2, [[1, 2], [3], [4]]), (3, [[1], [2, 3], [4]]), (4, [[1], [2], [3, 4]]))
+  string.strike_swap(1, day(struck))
+  expect string.values(1) == expected
+  expect string.values(2) == [[1], [2, 3, 4]]
+}
+
+test "only a swap that the position has can be struck, and only once" {
+  var string = BatteryString(2, day(1))
+  for on in [3, 5] { _ = string.swap(1, day(on)) }
+  string.strike_swap(1, day(5))
+  expect string.strike_swap(1, day(each(0, 1, 2, 4, 5))) fails :no_such_swap(1)
+  expect string.strike_swap(1, day(3) + each(-1m, 1m)) fails :no_such_swap(1)
+  expect string.strike_swap(2, day(3)) fails :no_such_swap(2)
+  expect string.strike_swap(3, day(3)) fails :no_such_position(3, 2)
+  expect string.values(1).size == 2
+}
+
+test "a struck swap can be entered again, under the usual rules" {
+  var string = BatteryString(1, day(1))
+  _ = string.swap(1, day(3))
+  string.strike_swap(1, day(3))
+  expect string.swap(1, day(3)) == :recorded
+
+  _ = string.enter(4, [(1, 3100)])
+  string.strike_swap(1, day(3))
+  expect string.swap(1, day(3)) fails :swap_before_reading(1, _)
+}

@@ -17,13 +17,20 @@ fn jars(string: BatteryString) -> List<List<Jar>> {
 
 type Few = Int where 1 <= it <= 3
 type Day = Int where 0 <= it <= 9
-type Step = read(Few, Day, Few) | swap(Few, Day) | strike(Few, Day) | levels(Few)
+
+type Step =
+  | read(Few, Day, Few)
+  | swap(Few, Day)
+  | strike(Few, Day)
+  | strike_swap(Few, Day)
+  | levels(Few)
 
 fn Step.action(self) -> Action {
   match self {
     :read(position, on, value) => :round(day(on), Map.of_pairs([(position, value)]), none)
     :swap(position, on) => :swap(position, day(on))
     :strike(position, on) => :strike(position, day(on))
+    :strike_swap(position, on) => :strike_swap(position, day(on))
     :levels(warning) => :set_levels(drift.Levels { warning, failure: 9 })
   }
 }

@@ -94,6 +94,16 @@ pub fn Jar.retire(edit self, time: Moment) {
   @retired_at = time
 }
 
+// Takes over the time in service and the readings of the jar that this one was thought to replace.
+pub fn Jar.absorb(edit self, take earlier: Jar) {
+  proved require earlier.retired_at == @installed_at
+  claim @installed_at == earlier.installed_at and @retired_at == old @retired_at
+  claim @readings == earlier.readings + old @readings
+
+  @installed_at = earlier.installed_at
+  @readings = earlier.readings + @readings
+}
+
 // Returns none until the jar has a reading.
 pub fn Jar.baseline(self) -> MicroOhms? {
   claim (result is none) == @readings.is_empty()

@@ -19,6 +19,7 @@ pub type Action =
   | strike(position: PositionNumber, taken_at: Moment)
   | swap(position: PositionNumber, time: Moment)
   | set_levels(Levels)
+  | strike_swap(position: PositionNumber, time: Moment)
 
 pub Change is Bytes { is_saved = true }
 
@@ -72,6 +73,10 @@ pub fn Ledger.apply(edit self, change: Change) -> Outcome {
       :recorded
     }
     :swap(position, time) => string.swap(position, time)
+    :strike_swap(position, time) => {
+      string.strike_swap(position, time)
+      :recorded
+    }
     :set_levels(levels) => {
       if string.levels == levels { return :already_recorded }
       string.levels = levels
@@ -97,7 +102,7 @@ pub spec fn is_repeat(before: BatteryString?, action: Action) -> Bool {
       string.positions.size() == size and string.installed_at == installed_at
     :round(taken_at, readings, listed) =>
       fits(string, listed) and string.has_round(taken_at, readings)
-    :strike(_, _) => false
+    :strike(_, _) | :strike_swap(_, _) => false
     :swap(position, time) => string.was_swapped(position, time)
     :set_levels(levels) => string.levels == levels
   }
@@ -112,6 +117,7 @@ pub spec fn is_allowed(before: BatteryString?, action: Action) -> Bool {
       fits(string, listed) and string.accepts_round(taken_at, readings)
     :strike(position, taken_at) => string.was_measured(position, taken_at)
     :swap(position, time) => string.accepts_swap(position, time)
+    :strike_swap(position, time) => string.was_swapped(position, time)
     :set_levels(_) => true
   }
 }
@@ -132,6 +138,7 @@ pub spec fn is_effect(before: BatteryString?, action: Action, after: BatteryStri
       after.is_round_of(string, taken_at, readings) and after.has_round(taken_at, readings)
     :strike(position, taken_at) => after.is_strike_of(string, position, taken_at)
     :swap(position, time) => after.is_swap_of(string, position, time)
+    :strike_swap(position, time) => after.is_swap_strike_of(string, position, time)
     :set_levels(levels) => after.levels == levels
       and after.installed_at == string.installed_at
       and identical(after.positions, string.positions)
@@ -145,6 +152,9 @@ pub fn is_recorded_only_once(take ledger: Ledger, change: Change) -> Bool {
   claim result
 
   _ = ledger.apply(change) catch _ { return true }
-  again = ledger.apply(change) catch _ { return change.action is :strike(_, _) }
+  again = ledger.apply(change) catch _ {
+    return change.action is :strike(_, _) | :strike_swap(_, _)
+  }
+
   again is :already_recorded
 }

@@ -25,6 +25,7 @@ type Command =
   | round(string: Name, readings: List<Text>, When)
   | swap(string: Name, position: PositionNumber, When)  // replace the jar in a position
   | strike(string: Name, position: PositionNumber, When)  // take back the reading taken at a time
+  | strike_swap(string: Name, position: PositionNumber, When)  // take back the swap made at a time
   | set_levels(string: Name, NewLevels)  // set the drifts at which a string's jars are flagged
   | flags(string: Name?)  // list the jars past the warning or failure level, with drift in permille
   | show(string: Name?)  // list every jar in service
@@ -94,6 +95,8 @@ fn run(folder: Path, command: Command, local: Zone) -> Text {
     :swap(string, position, when) =>
       record(folder, string, :swap(position, when.past_moment(local)))
     :strike(string, position, when) => record(folder, string, :strike(position, when.moment(local)))
+    :strike_swap(string, position, when) =>
+      record(folder, string, :strike_swap(position, when.moment(local)))
     :set_levels(string, NewLevels { warning, failure }) =>
       record(folder, string, :set_levels(Levels { warning, failure }))
     :flags(only) => reports.flags(storage.load(folder), only, local)

@@ -44,6 +44,7 @@ pub fn refusal(refusal: Refusal, local: Zone) -> Text {
       time = times.format(taken_at, local)
       "the jar in position {number} has a reading at {time}. If that's of the new jar, strike it first"
     }
+    :no_such_swap(number) => "position {number} has no swap at that time"
   }
 }
 

@@ -20,7 +20,12 @@ table Setting | warning: Int | failure: Int {
   lax         | 500          | 1000
 }
 
-type Step = round(Day, Value?, Value?) | swap(Place, Day) | strike(Place, Day) | set_levels(Setting)
+type Step =
+  | round(Day, Value?, Value?)
+  | swap(Place, Day)
+  | strike(Place, Day)
+  | strike_swap(Place, Day)
+  | set_levels(Setting)
 
 data Taken { place: Int, on: Int, micro_ohms: Int }
 data Model { swaps: List<(Int, Int)> = [], readings: List<Taken> = [], levels: Setting = :standard }
@@ -56,6 +61,10 @@ fn Model.step(edit self, step: Step) -> Bool {
     :strike(place, on) => {
       index = @readings.find_where(had => had.place == place and had.on == on) else return false
       _ = @readings.remove(index)
+    }
+    :strike_swap(place, on) => {
+      index = @swaps.find((place, on)) else return false
+      _ = @swaps.remove(index)
     }
     :set_levels(setting) => @levels = setting
   }
@@ -97,6 +106,7 @@ fn Step.action(self) -> Action {
     }
     :swap(place, on) => :swap(place, day(on))
     :strike(place, on) => :strike(place, day(on))
+    :strike_swap(place, on) => :strike_swap(place, day(on))
     :set_levels(setting) =>
       :set_levels(Levels { warning: setting.warning, failure: setting.failure })
   }
