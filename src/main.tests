@@ -384,11 +384,13 @@ test "jars with equal drifts are listed by string name, and then by position" wi
 test "a clock that was reset stops new entries, but not reports or corrections" with scenarios {
   with_ledger(() => {
     enter_rounds()
+    enter("swap A 2 --at 2020-05-02T10:00")
     before = jars("flags")
     move_clock(24h * 365 * -30)
     expect jars("flags") == before
     expect jars("round A --at 2020-06-01T09:00 1=3000").exit_code == 2
     enter("strike A 1 --at 2020-05-01T09:00")
+    enter("strike-swap A 2 --at 2020-05-02T10:00")
   })
 }
 
@@ -507,6 +509,69 @@ test "a command that runs during a checkpoint neither misses a change nor is los
   with_ledger(() => {
     fill_log_to_the_brink()
     check_concurrent(Write.swap.arguments, each(Write.round.arguments, "room show"), reads: reads)
+  })
+}
+
+const strike_swap = "room strike-swap A 3 --at 2020-06-01T10:00"
+
+// Gives position 3 two swaps, with a reading between them. `strike_swap` takes back the first.
+fn enter_two_swaps() {
+  enter("swap A 3 --at 2020-06-01T10:00")
+  enter("round A --at 2020-06-15T09:00 3=6500")
+  enter("swap A 3 --at 2020-07-01T10:00")
+}
+
+test "whatever fails, a swap is struck whole or not at all, and no other with it" with scenarios {
+  set_time_limit(120s)
+  with_ledger(() => {
+    enter_rounds()
+    enter_two_swaps()
+    check_all_or_nothing(strike_swap, reads: reads)
+  })
+}
+
+test "a swap that's struck during another command acts as if one ran after the other"
+    with scenarios {
+  set_time_limit(120s)
+  with_ledger(() => {
+    enter_two_swaps()
+    second = each(strike_swap, Write.swap.arguments, Write.round.arguments, "room history A 3")
+    check_concurrent(strike_swap, second, reads: reads)
+  })
+}
+
+// As `fill_log_to_the_brink`, for `strike_swap`.
+fn fill_log_with_swaps_to_the_brink() {
+  enter_two_swaps()
+  enter("add-string {"Z".repeat(3900)} 1 --at 2020-01-01T08:00")
+  expect not has_checkpoint()
+}
+
+test "a struck swap stays struck in the checkpoint that it sets off" with scenarios {
+  with_ledger(() => {
+    fill_log_with_swaps_to_the_brink()
+    expect run_command(strike_swap) == CommandResult { stdout: "recorded\n" }
+    expect has_checkpoint()
+    expect run_command(strike_swap) == failure(1, "position 3 has no swap at that time")
+    expect_report(
+      "history A 3",
+      """
+        jar 1: installed 2020-01-01T08:00+00:00, retired 2020-07-01T10:00+00:00, baseline ~6500
+        measured                reading  drift  flag
+        2020-06-15T09:00+00:00     6500      0  ok
+
+        jar 2: installed 2020-07-01T10:00+00:00, in service, baseline none
+        """,
+    )
+  })
+}
+
+test "whatever fails, a strike-swap that sets off a checkpoint is recorded whole or not at all"
+    with scenarios {
+  set_time_limit(120s)
+  with_ledger(() => {
+    fill_log_with_swaps_to_the_brink()
+    check_all_or_nothing(strike_swap, reads: reads, ignored_files: log_files)
   })
 }
 

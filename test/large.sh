@@ -17,3 +17,7 @@ summary="$jars jars: 0 failure, $((jars - 2)) warning, 1 ok, 1 not measured"
 [ "$("$PROGRAM" room flags | tail -n 1)" = "$summary" ]
 [ "$("$PROGRAM" room show | wc -l)" -eq $((jars + 3)) ]
 [ "$("$PROGRAM" room history A "$jars" | grep -c '^jar ')" = 2 ]
+
+"$PROGRAM" room strike-swap A "$jars" --at 2026-06-01T10:00
+summary="$jars jars: 0 failure, $((jars - 1)) warning, 1 ok, 0 not measured"
+[ "$("$PROGRAM" room flags | tail -n 1)" = "$summary" ]
