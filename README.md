@@ -47,6 +47,28 @@ running.
 The exit code is 1 if the ledger refuses the command, 2 for a bad argument, and 3 if the ledger can't
 be read or written. NOTES.md has the finer rules.
 
+## Mending a swap
+`strike-swap` makes one jar of the two that a swap retired and installed, with every reading of both.
+Its baseline is the lowest of its first three readings, as for any jar, so flags may rise or fall. Any
+of a position's swaps can be struck. If you run it again after a crash, "has no swap at that time"
+means that the first run was saved, which `history` will confirm.
+
+**A swap at the wrong position.** Strike it, and enter it at the right one:
+
+    jars room strike-swap A 1 --at 2026-04-07T09:30
+    jars room swap A 2 --at 2026-04-07T09:30
+
+If the right position has had a reading or a swap since, that's refused. Enter it as a forgotten swap.
+
+**A forgotten swap, even behind a later one.** A swap has to come after all of its position's other
+swaps and readings, so take those back first, and enter them again afterwards:
+1. Save what `jars room history A 2` prints. It's your only copy of what you're about to strike.
+2. Take back each of the position's later swaps, with `strike-swap`.
+3. Take back each of its readings from the minute of the forgotten swap on, with `strike`.
+4. Enter the forgotten swap, and then the later ones, oldest first.
+5. Enter the readings again at their own times, as in `jars room round A --at 2026-07-06T09:00 2=3400`.
+   Each goes to the jar that was there when it was taken.
+
 ## What's proved
 **Jars and changes.** These hold of `Ledger.apply`, which makes every change, whether new or loaded.
 - From a string's installation on, each position held exactly one jar at every moment. A jar only

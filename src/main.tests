@@ -287,6 +287,67 @@ test "a failed jar that a mistaken swap hid is flagged once the swap is struck" 
   })
 }
 
+// The next two tests follow README.md's steps.
+
+test "a swap at the wrong position can be moved to the right one" with scenarios {
+  with_ledger(() => {
+    enter("round A --at 2020-02-01T09:00 3500 5000 -")
+    enter("swap A 1 --at 2020-04-07T09:30")
+    enter("round A --at 2020-07-06T09:00 5800 3400 -")
+
+    enter("strike-swap A 1 --at 2020-04-07T09:30")
+    enter("strike A 2 --at 2020-07-06T09:00")
+    enter("swap A 2 --at 2020-04-07T09:30")
+    enter("round A --at 2020-07-06T09:00 2=3400")
+    expect_report(
+      "show",
+      """
+        A: warning at +200, failure at +500 permille
+        string  position  measured                baseline  latest  drift  flag
+        A              1  2020-07-06T09:00+00:00     ~3500    5800   +657  failure
+        A              2  2020-07-06T09:00+00:00     ~3400    3400      0  ok
+        A              3  never
+        3 jars: 1 failure, 0 warning, 1 ok, 1 not measured
+        """,
+    )
+  })
+}
+
+test "a forgotten swap can be entered behind a later one" with scenarios {
+  with_ledger(() => {
+    enter("round A --at 2020-02-01T09:00 1=5000")
+    enter("round A --at 2020-04-01T09:00 1=3000")
+    enter("swap A 1 --at 2020-05-01T10:00")
+    enter("round A --at 2020-06-01T09:00 1=3400")
+    forgotten = "swap A 1 --at 2020-03-01T10:00"
+    expect jars(forgotten).exit_code == 1
+
+    enter("strike-swap A 1 --at 2020-05-01T10:00")
+    enter("strike A 1 --at 2020-04-01T09:00")
+    enter("strike A 1 --at 2020-06-01T09:00")
+    enter(forgotten)
+    enter("swap A 1 --at 2020-05-01T10:00")
+    enter("round A --at 2020-04-01T09:00 1=3000")
+    enter("round A --at 2020-06-01T09:00 1=3400")
+    expect_report(
+      "history A 1",
+      """
+        jar 1: installed 2020-01-01T08:00+00:00, retired 2020-03-01T10:00+00:00, baseline ~5000
+        measured                reading  drift  flag
+        2020-02-01T09:00+00:00     5000      0  ok
+
+        jar 2: installed 2020-03-01T10:00+00:00, retired 2020-05-01T10:00+00:00, baseline ~3000
+        measured                reading  drift  flag
+        2020-04-01T09:00+00:00     3000      0  ok
+
+        jar 3: installed 2020-05-01T10:00+00:00, in service, baseline ~3400
+        measured                reading  drift  flag
+        2020-06-01T09:00+00:00     3400      0  ok
+        """,
+    )
+  })
+}
+
 type Place = Int where 1 <= it <= 2
 type Month = Int where 2 <= it <= 6
 type Value = Int where 1 <= it <= 9
