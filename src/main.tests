@@ -61,6 +61,18 @@ test "a bad argument exits with 2" with scenarios {
   })
 }
 
+test "no command takes a time with a digit missing" with scenarios {
+  with_ledger(() => {
+    move_clock(24h * 365 * 5)
+    command = each("swap A 1", "add-string B 2", "round A 1=3000", "strike A 1", "strike-swap A 1")
+    time = each("2026-04-07T09:3", "2026-1-07T09:30", "'2026-04- 7T09:30'")
+    before = jars("show")
+    expect jars("{command} --at {time}")
+      == failure(2, "--at isn't a time such as 2027-01-05T09:30 or 2027-01-05T09:30+01:00")
+    expect jars("show") == before
+  })
+}
+
 test "a mistyped folder doesn't become a ledger" with scenarios {
   with_ledger(() => {
     write_file("other/notes", "")
