@@ -26,3 +26,30 @@ test "a time that's printed can be typed back in, in any zone" (minutes: u32) {
   moment = Moment.epoch() + 1m * Int(minutes / 2)  // Up to the year 6053.
   expect parse(format(moment, berlin()), Zone.new_utc()) == moment
 }
+
+table Offset | suffix: Str | minutes: Int {
+  local      | ""          | 0
+  utc        | "Z"         | 0
+  hours      | "+01"       | 60
+  compact    | "+0100"     | 60
+  full       | "+01:00"    | 60
+  behind     | "-03:30"    | -210
+}
+
+test "a time is read as it's written, and one slip in it never makes another time" (
+  minutes: u32,
+  offset: Offset,
+) {
+  utc = Zone.new_utc()
+  moment = Moment.epoch() + 1m * Int(minutes / 2)
+  clock = utc.format("%FT%H:%M", moment)
+  expect parse("{clock}{offset.suffix}", utc) == moment - 1m * offset.minutes
+
+  // Each character is left out, doubled, or has a space or a sign in its place or before it.
+  for at in 0..clock.size {
+    own = clock[at..at + 1]
+    for slip in ["", "{own}{own}", " ", "\u{a0}", "+", " {own}", "+{own}"] {
+      expect parse("{clock[..at]}{slip}{clock[at + 1..]}{offset.suffix}", utc) fails :malformed
+    }
+  }
+}
