@@ -9,8 +9,6 @@
 - **Should a ledger that has lost its end be noticed?** A copy that was cut short looks like a crash,
   so reports show the earlier ledger with no warning, and can leave out a failure. Telling the two
   apart would take a second file that notes the log's length after each change.
-- **Should a time with a digit missing be refused?** `2026-1-5T9:30` is accepted, but so is `09:3`,
-  as 09:03. Every field could be made to need all its digits.
 - **Should names that look alike be one string?** "A" and "A " are two strings, and their rows in a
   report can't be told apart. `add-string` could refuse the second.
 
@@ -35,6 +33,8 @@
 ## Other rules
 - Times are to the minute, in the computer's zone unless they have an offset. A local time that the
   clocks skipped or showed twice is refused, and so is a date with no time of day.
+- A time's year needs four digits, and its month, day, hour and minute exactly two each. A space isn't
+  a digit. An offset is written as `Z`, `+01`, `+0100` or `+01:00`.
 - A new string, a round or a swap that's later than the computer's clock is refused.
 - A reading taken in the very minute of a swap is the new jar's.
 - Rounds may be entered in any order. A jar's first and latest readings go by when they were taken.

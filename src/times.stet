@@ -10,6 +10,8 @@ pub table Problem | message: Str {
 
 // Reads a time, which is in the `local` zone unless it has an offset.
 pub fn parse(text: Str, local: Zone) -> Moment {
+  if not has_every_digit(text) { fail Problem.malformed }
+
   parsed =
     zone.parse("%FT%H:%M", text) else zone.parse("%FT%H:%M%:z", text) else fail Problem.malformed
   match parsed.moment_in(local) {
@@ -17,6 +19,17 @@ pub fn parse(text: Str, local: Zone) -> Moment {
     :ambiguous(_, _) => fail Problem.ambiguous
     :skipped(_, _) => fail Problem.skipped
   }
+}
+
+// `zone.parse` lets a field be short or begin with a space, and would read 09:3 as 09:03.
+fn has_every_digit(text: Str) -> Bool {
+  shape = "####-##-##T##:##"
+  if text.size < shape.size { return false }
+  for at, mark in shape.bytes {
+    if mark == '#' and not text[at].is_digit() { return false }
+  }
+
+  true
 }
 
 // Writes a time with its offset, so that it can be typed back in anywhere.

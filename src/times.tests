@@ -22,6 +22,11 @@ test "anything else isn't a time" {
   expect parse(text, berlin()) fails :malformed
 }
 
+test "an offset with a digit missing isn't guessed" {
+  offset = each("+1", "+100", "+010", "+1:00", "+01:0", "+01:", "+ 1:00", "+01: 0")
+  expect parse("2026-01-05T09:30{offset}", berlin()) fails :malformed
+}
+
 test "a time that's printed can be typed back in, in any zone" (minutes: u32) {
   moment = Moment.epoch() + 1m * Int(minutes / 2)  // Up to the year 6053.
   expect parse(format(moment, berlin()), Zone.new_utc()) == moment
