@@ -718,3 +718,49 @@ test "whichever files are lost, a ledger is read whole or refused, and is only a
     if log is :kept { expect jars(report) == intact }
   })
 }
+
+// The version before `strike-swap` wrote this, with every kind of change that it had. Its one
+// string is called "A ", with a space.
+const old_ledger = embed "old_ledger/"
+
+test "an earlier version's ledger gives the same reports, and takes changes to its string"
+    with scenarios {
+  scenarios.run(main, autostart: false, settings: ["TZ=UTC"], () => {
+    for (name, contents) in old_ledger { write_file("room/{name}", contents) }
+
+    // A long name sets off a checkpoint, which saves the old string again.
+    if each(false, true) {
+      enter("add-string {"Z".repeat(5000)} 1 --at 2020-01-01T08:00")
+    }
+
+    expect_report(
+      "show 'A '",
+      """
+        A : warning at +250, failure at +400 permille
+        string  position  measured                baseline  latest  drift  flag
+        A              1  2020-04-01T09:00+00:00     ~5800    5800      0  ok
+        1 jar: 0 failure, 0 warning, 1 ok, 0 not measured
+        """,
+    )
+    expect_report(
+      "history 'A ' 1",
+      """
+        jar 1: installed 2020-01-01T08:00+00:00, retired 2020-03-01T10:00+00:00, baseline ~3500
+        measured                reading  drift  flag
+        2020-02-01T09:03+00:00     3500      0  ok
+
+        jar 2: installed 2020-03-01T10:00+00:00, in service, baseline ~5800
+        measured                reading  drift  flag
+        2020-04-01T09:00+00:00     5800      0  ok
+        """,
+    )
+
+    enter("strike-swap 'A ' 1 --at 2020-03-01T10:00")
+    enter("strike 'A ' 1 --at 2020-04-01T09:00")
+    enter("round 'A ' --at 2020-04-01T09:00 5250")
+    enter("set-levels 'A ' --warning 200 --failure 600")
+    expect jars("flags 'A '").stdout.contains("~3500    5250   +500  warning")
+    enter("swap 'A ' 1 --at 2020-05-01T10:00")
+    expect jars("flags A") == failure(1, "there's no string called A")
+  })
+}
