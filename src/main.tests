@@ -73,6 +73,16 @@ test "no command takes a time with a digit missing" with scenarios {
   })
 }
 
+const padded_name = "STRING: can't begin or end with white space (see --help)"
+
+test "a stray space doesn't make a second string that looks like the first" with scenarios {
+  with_ledger(() => {
+    before = jars("show")
+    expect jars("add-string 'A ' 2 --at 2020-01-05T08:00+00:00") == failure(2, padded_name)
+    expect jars("show") == before
+  })
+}
+
 test "a mistyped folder doesn't become a ledger" with scenarios {
   with_ledger(() => {
     write_file("other/notes", "")
