@@ -83,6 +83,22 @@ test "a stray space doesn't make a second string that looks like the first" with
   })
 }
 
+// Unicode's white space, apart from the tabs and line breaks that no name may hold.
+const spaces = " \u{a0}\u{1680}\u{2000}\u{2001}\u{2002}\u{2003}\u{2004}\u{2005}\u{2006}\u{2007}"
+  + "\u{2008}\u{2009}\u{200a}\u{202f}\u{205f}\u{3000}"
+
+test "a new name may have any white space inside it, but none at either end" with scenarios {
+  scenarios.run(main, autostart: false, settings: ["TZ=UTC"], () => {
+    space = each(spaces.char_list())
+    for name in ["{space}A", "Süd{space}", "{space}UPS 1{space}"] {
+      expect jars("add-string '{name}' 2 --at 2020-01-01T08:00") == failure(2, padded_name)
+      expect log_files.all(file => read_file_bytes(file) is none)
+    }
+
+    expect jars("add-string 'UPS{space}à' 2 --at 2020-01-01T08:00").stdout == "recorded\n"
+  })
+}
+
 test "a mistyped folder doesn't become a ledger" with scenarios {
   with_ledger(() => {
     write_file("other/notes", "")
