@@ -1,16 +1,7 @@
 # Notes
 
 ## Open questions about the spec
-- **Should a reading that's entered late be able to lower a flag?** The first three go by when they
-  were taken, so a late entry among them pushes the third out. If that was the lowest, the baseline
-  rises and flags can fall. Rules 7 and 8 are taken to be about a reading that was taken after all of
-  the jar's others, so the late entry is accepted. A jar that read 4000, 4000, 3000 and 4600 is a
-  failure, and becomes ok once an earlier 4000 is entered. The command could warn of that, or refuse.
-- **Should a ledger that has lost its end be noticed?** A copy that was cut short looks like a crash,
-  so reports show the earlier ledger with no warning, and can leave out a failure. Telling the two
-  apart would take a second file that notes the log's length after each change.
-- **Should names that look alike be one string?** "A" and "A " are two strings, and their rows in a
-  report can't be told apart. `add-string` could refuse the second.
+None.
 
 ## Rules that must always hold
 1. A reading only ever belongs to the jar that was in its position when it was taken.
@@ -38,6 +29,8 @@
 - A new string, a round or a swap that's later than the computer's clock is refused.
 - A reading taken in the very minute of a swap is the new jar's.
 - Rounds may be entered in any order. A jar's first and latest readings go by when they were taken.
+  Reports never depend on the order of entry, so a reading that's entered late may lower a flag. Rules
+  7 and 8 are about a reading that was taken after all of the jar's others.
 - A position's swaps are entered in order. A second swap there at the same time is a repeat.
 - A swap at or before one of the old jar's readings is refused. If those readings are of the new jar,
   strike them, record the swap, and enter them again.
@@ -55,7 +48,10 @@
   before warnings, and then the greatest drift first. Equal drifts go by string name, then position.
 - A string's present levels apply to all of its readings, including those of retired jars.
 - A string starts with a jar in each position, all installed at once. It has at most 65,535 positions,
-  so that a mistyped count can't fill memory. Its name is matched exactly.
+  so that a mistyped count can't fill memory.
+- White space, which a new name can't begin or end with, is what Unicode calls that. So it includes the
+  no-break spaces, but not the characters that have no width, such as U+200B and U+FEFF.
+- `add-string` refuses such a name even as a repeat, in a ledger that already holds it.
 - Only `add-string` starts a ledger. Commands on the same ledger wait for each other.
 - A ledger is two files, ledger.0 and ledger.1. If one is missing, reports are refused, and name it. A
   change puts it back if it was the spare, and is refused if it held the records.

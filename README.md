@@ -22,6 +22,10 @@ The last of those prints this, with the times in your computer's zone:
     A              4  2026-10-05T09:00+00:00      3600    4400   +222  warning
     4 jars: 1 failure, 1 warning, 2 ok, 0 not measured
 
+A new string's name can't begin or end with white space, though one that a ledger already holds still
+works. Names are otherwise matched exactly, so **other look-alikes are different strings,** such as a
+Latin and a Cyrillic A, or names with different spaces inside.
+
 A round has an entry for each position in order, with `-` to skip one, or else `POSITION=VALUE` pairs.
 
 A jar's baseline is the lowest of its first three readings, by when they were taken. Until it has
@@ -42,7 +46,8 @@ The other commands are:
 
 **After a crash or a flat battery, run the same command again.** The change was saved whole or not at
 all, and it's never recorded twice. To back a ledger up, copy its whole folder while no command is
-running.
+running. **A copy that was cut short reads as an earlier ledger,** with no warning, and can leave out a
+failure. So compare the copy's files with the originals before you rely on it.
 
 The exit code is 1 if the ledger refuses the command, 2 for a bad argument, and 3 if the ledger can't
 be read or written. NOTES.md has the finer rules.

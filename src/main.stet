@@ -2,6 +2,7 @@
 import cli
 import io
 import system
+import unicode
 import zone { Zone }
 import ./battery_string { PositionNumber }
 import ./drift { Levels }
@@ -20,7 +21,7 @@ data Options { folder: cli.File, command: Command }
 
 type Command =
   // add a string, with a jar in each position
-  | add_string(string: Name, jars: PositionNumber, When)
+  | add_string(string: NewName, jars: PositionNumber, When)
   // enter micro-ohms for each position in order (- skips one), or as POSITION=MICRO_OHMS
   | round(string: Name, readings: List<Text>, When)
   | swap(string: Name, position: PositionNumber, When)  // replace the jar in a position
@@ -30,6 +31,10 @@ type Command =
   | flags(string: Name?)  // list the jars past the warning or failure level, with drift in permille
   | show(string: Name?)  // list every jar in service
   | history(string: Name, position: PositionNumber)  // list a position's jars and their readings
+
+// A report's rows wouldn't tell "A " from "A". This isn't a rule of `Name`, or of the ledger, since
+// those also judge what's loaded, and an older ledger may hold such a name.
+type NewName = Name where unicode.trim(it) == it, "can't begin or end with white space"
 
 data When {
   at: Text,  // when it happened, such as 2027-01-05T09:30
