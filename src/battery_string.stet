@@ -133,11 +133,37 @@ fn put_last(
   held.put(position, jar)
 }
 
-// Takes a jar out of a position's list. `Groups.remove_member` would move the last one into the
-// gap.
-fn remove_in_order(edit held: Groups<Position, Jar>, position: Id<Position>, jar: Id<Jar>) {
-  for id in held.remove_owner(position) {
-    if id != jar { held.put(position, id) }
+// Takes a jar out of a position's list. `Groups.remove_member` wouldn't keep the others' order.
+fn remove_in_order(
+  edit held: Groups<Position, Jar>,
+  position: Id<Position>,
+  jar: Id<Jar>,
+  positions: ProofOnly<IdMap<Position>>,
+  jars: ProofOnly<IdMap<Jar>>,
+) {
+  proved require held.joins(positions, jars) and held.owner_of(jar) == position
+  claim held.members_of(position) == (old held).members_of(position).filter(id => id != jar)
+  claim every other: Id<Position> {
+    other == position or held.members_of(other) == (old held).members_of(other)
+  }
+
+  claim every id: Id<Jar> {
+    held.owner_of(id) == if id == jar { none } else { (old held).owner_of(id) }
+  }
+
+  kept = held.remove_owner(position).filter(id => id != jar)
+  for at, id in kept {
+    invariant held.members_of(position) == kept[..at]
+    invariant every other: Id<Position> {
+      other == position or held.members_of(other) == (old held).members_of(other)
+    }
+
+    invariant every other: Id<Jar> {
+      was = (old held).owner_of(other)
+      held.owner_of(other) == if was != position or kept[..at].has(other) { was } else { none }
+    }
+
+    put_last(edit held, position, id, positions, jars)
   }
 }
 
@@ -462,10 +488,54 @@ pub fn BatteryString.strike_swap(edit self, number: PositionNumber, time: Moment
   retired = @jars_of(position).first_where(id => @jars.at(id).retired_at == time)
     else fail Refusal.no_such_swap(number)
   installed = @jar_at(number, time)
+  prove @jars.at(installed).installed_at == time
 
-  remove_in_order(edit @held, position, retired)
+  // No other jar of the position was retired at that time.
+  prove every id: Id<Jar> {
+    if @is_jar_of(id, number) and @jars.at(id).retired_at == time { id == retired }
+  }
+
+  remove_in_order(edit @held, position, retired, proof_only(@positions), proof_only(@jars))
   earlier = @jars.remove(retired) else panic("a position's jars are all in the string")
   @jars.at(installed).absorb(earlier)
+
+  spec before = old self
+  spec ids = @held.members_of(position)
+  prove every later in 0..ids.size {
+    every sooner in 0..later {
+      left_before(before.jars.at(ids[sooner]), before.jars.at(ids[later]))
+    }
+  }
+
+  prove every id in ids {
+    if left_before(before.jars.at(id), before.jars.at(installed)) {
+      left_before(before.jars.at(id), before.jars.at(retired))
+    }
+  }
+
+  prove every id: Id<Jar> {
+    id == retired or id == installed or identical(@jars.get(id), before.jars.get(id))
+  }
+
+  prove every at: Moment {
+    @jars.at(installed).serves(at)
+      == (before.jars.at(retired).serves(at) or before.jars.at(installed).serves(at))
+  }
+
+  prove every reading: Reading {
+    @jars.at(installed).readings.has(reading)
+      == (before.jars.at(retired).readings.has(reading)
+        or before.jars.at(installed).readings.has(reading))
+  }
+
+  prove every id: Id<Jar> {
+    every at: Moment {
+      if before.jars.has(id) and before.jars.at(id).serves(at) {
+        heir = if id == retired { installed } else { id }
+        @held.owner_of(heir) == before.held.owner_of(id) and @jars.at(heir).serves(at)
+      }
+    }
+  }
 }
 
 // True if that one swap is gone, and every position has the other swaps and the readings that it
