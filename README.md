@@ -22,11 +22,11 @@ The last of those prints this, with the times in your computer's zone:
     A              4  2026-10-05T09:00+00:00      3600    4400   +222  warning
     4 jars: 1 failure, 1 warning, 2 ok, 0 not measured
 
+A round has an entry for each position in order, with `-` to skip one, or else `POSITION=VALUE` pairs.
+
 A new string's name can't begin or end with white space, though one that a ledger already holds still
 works. Names are otherwise matched exactly, so **other look-alikes are different strings,** such as a
 Latin and a Cyrillic A, or names with different spaces inside.
-
-A round has an entry for each position in order, with `-` to skip one, or else `POSITION=VALUE` pairs.
 
 A jar's baseline is the lowest of its first three readings, by when they were taken. Until it has
 three, it's the lowest so far, and is shown with `~`. Later readings never move it, even lower ones.
@@ -56,7 +56,8 @@ be read or written. NOTES.md has the finer rules.
 `strike-swap` makes one jar of the two that a swap retired and installed, with every reading of both.
 Its baseline is the lowest of its first three readings, as for any jar, so flags may rise or fall. Any
 of a position's swaps can be struck. If you run it again after a crash, "has no swap at that time"
-means that the first run was saved, which `history` will confirm.
+means that the first run was saved, which `history` will confirm. A build from before `strike-swap`
+may refuse to open a ledger once it's been used there.
 
 **A swap at the wrong position.** Strike it, and enter it at the right one:
 
@@ -84,6 +85,10 @@ swaps and readings, so take those back first, and enter them again afterwards:
 - A strike removes the one reading that it names, and is refused only if there's none.
 - A swap installs a jar with no readings, retires the old one with its whole history, and touches no
   other jar. It's recorded just when it comes after the old jar's installation and all its readings.
+- `strike-swap` removes the one swap that it names, and is refused just when there's none, as on a
+  repeat. Every position keeps its other swaps and exactly its readings, and the levels stay.
+- A string's installation, swaps and readings alone decide its jars. So after `strike-swap` they're
+  those of a ledger that never had that swap. That the printed reports match too is only tested.
 - A new string has no readings or retired jars, and the default levels. Setting levels changes only
   the levels.
 - A change reaches no other string. One that's refused, or already recorded, leaves the ledger as it
@@ -97,7 +102,8 @@ swaps and readings, so take those back first, and enter them again afterwards:
 - The flag never falls as drift grows, and rounding never changes it.
 - While the levels stay the same, a jar's next reading never lowers the flag of an earlier one. If
   it's no lower than the last, it never lowers the jar's drift or flag either. A next reading is one
-  that was taken after all the others: one that's entered late, or a strike, can lower a flag.
+  that was taken after all the others: one that's entered late, or striking a reading or a swap, can
+  lower a flag.
 - `flags` has one row for each jar in service whose latest reading is past a level, and no others.
   Failures come first, then the greater drifts, and ties go by string and position. The proof covers
   the string and position that each row names. Writing out its other cells is only tested.
@@ -112,10 +118,11 @@ swaps and readings, so take those back first, and enter them again afterwards:
 
 ## What's only tested
 - Recovery. A simulation tries a kill, a power cut and a failing disk at the file operations of every
-  kind of change, and of a checkpoint that's set off by a round or by a swap. Commands are also run at
-  the same time, during a checkpoint too, and on a log that's damaged or has lost a file.
-- Reading the other arguments and times, refusing a time in the future, and passing them to the
-  proved rules.
+  kind of change, and of a checkpoint that's set off by a round, a swap or a `strike-swap`. Commands are
+  also run at the same time, during a checkpoint too, and on a log that's damaged or has lost a file.
+- Reading the other arguments and times, and passing them to the proved rules. That includes refusing
+  a time that's in the future or lacks a digit, and a new name with white space at an end.
+- That a ledger from before `strike-swap` opens, and gives the same reports.
 - What `show` and `history` list, which is compared with a plain model, and the reports' totals.
 
 ## What's checked at run time

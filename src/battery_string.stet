@@ -499,6 +499,7 @@ pub fn BatteryString.strike_swap(edit self, number: PositionNumber, time: Moment
   earlier = @jars.remove(retired) else panic("a position's jars are all in the string")
   @jars.at(installed).absorb(earlier)
 
+  // The jars that are left are still in order.
   spec before = old self
   spec ids = @held.members_of(position)
   prove every later in 0..ids.size {
@@ -513,6 +514,7 @@ pub fn BatteryString.strike_swap(edit self, number: PositionNumber, time: Moment
     }
   }
 
+  // The joined jar has the time in service and the readings of both, and no other has changed.
   prove every id: Id<Jar> {
     id == retired or id == installed or identical(@jars.get(id), before.jars.get(id))
   }
@@ -528,6 +530,7 @@ pub fn BatteryString.strike_swap(edit self, number: PositionNumber, time: Moment
         or before.jars.at(installed).readings.has(reading))
   }
 
+  // So the position is left with no gap.
   prove every id: Id<Jar> {
     every at: Moment {
       if before.jars.has(id) and before.jars.at(id).serves(at) {
