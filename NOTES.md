@@ -1,7 +1,10 @@
 # Notes
 
 ## Open questions about the spec
-None.
+1. Should `import` check the other cells of a row that it skips? It doesn't, since a tester may leave
+   the time of a jar that it didn't measure empty, and a spreadsheet writes an empty row as `,,,`.
+2. Should `export` guard a name that begins with `=`, `+`, `-` or `@`, which a spreadsheet may run as a
+   formula? It doesn't, since the name then wouldn't import again.
 
 ## Rules that must always hold
 1. A reading only ever belongs to the jar that was in its position when it was taken.
@@ -20,6 +23,12 @@ None.
 10. After an interrupted `strike-swap`, the position holds both jars as they were, or the one joined
     jar, never a mix. Running it again never takes back a second swap.
 11. Every ledger that an earlier version could open still opens, and gives the same reports.
+12. An import is one change, however many strings it touches. After a refusal, a crash or a flat
+    battery, the ledger holds all of the file or is as it was. Running it again records nothing twice.
+13. Whatever the order of a file's rows, the reports after its import are those that typing the rows
+    in time order would give, with a minute's swaps before its readings.
+14. Importing an export into a ledger that has only the same strings and levels gives the same reports.
+15. A dry run writes nothing.
 
 ## Other rules
 - Times are to the minute, in the computer's zone unless they have an offset. A local time that the
@@ -55,3 +64,15 @@ None.
 - Only `add-string` starts a ledger. Commands on the same ledger wait for each other.
 - A ledger is two files, ledger.0 and ledger.1. If one is missing, reports are refused, and name it. A
   change puts it back if it was the spare, and is refused if it held the records.
+- A file's rows each need as many cells as its header. A line that holds only spaces isn't blank.
+- A column that `import` reads can't be named twice, though any other can. `reading` and `swap` have to
+  be in lower case.
+- Milliohms are digits, with one to three more after a point. So `.5`, `3.`, `3.5100` and `1e3` are
+  refused. A time's seconds go from 00 to 59.
+- A file with a header and no rows is refused like one whose rows are all skipped. That includes the
+  export of a ledger with no readings or swaps.
+- A file is checked in full before the ledger is opened, and its first bad line is reported. Of the rows
+  that the ledger refuses, the earliest in time is, and of two that disagree, the later in the file.
+  A row that runs over several lines goes by its first.
+- A dry run prints "not saved" even if nothing is new, and the flags of every string, even with
+  `--string`. It needs both of the ledger's files, as a report does.
