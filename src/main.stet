@@ -31,6 +31,7 @@ type Command =
   | flags(string: Name?)  // list the jars past the warning or failure level, with drift in permille
   | show(string: Name?)  // list every jar in service
   | history(string: Name, position: PositionNumber)  // list a position's jars and their readings
+  | export(string: Name?)  // print every reading and swap, as comma-separated values
 
 // A report's rows wouldn't tell "A " from "A". This isn't a rule of `Name`, or of the ledger, since
 // those also judge what's loaded, and an older ledger may hold such a name.
@@ -82,7 +83,7 @@ fn run(folder: Path, command: Command, local: Zone) -> Text {
   claim storage.save.calls.size <= 1
 
   // A report writes nothing, and any other command says truly what became of its change.
-  spec is_report = command is :flags(_) | :show(_) | :history(_, _)
+  spec is_report = command is :flags(_) | :show(_) | :history(_, _) | :export(_)
   claim if is_report { storage.save never called }
   claim if succeeds and not is_report {
     any storage.save(_, _) returned outcome {
@@ -108,6 +109,7 @@ fn run(folder: Path, command: Command, local: Zone) -> Text {
     :show(only) => reports.show(storage.load(folder), only, local)
     :history(string, position) =>
       reports.history(storage.load(folder).string(string), position, local)
+    :export(only) => reports.export(storage.load(folder), only, local)
   }
 }
 

@@ -287,6 +287,58 @@ test "a late reading is measured against the jar that was installed when it was 
   })
 }
 
+test "an export has every jar's readings, with each swap before its minute's reading"
+    with scenarios {
+  with_ledger(() => {
+    enter_rounds()
+    enter("swap A 3 --at 2020-06-01T10:00")
+    enter("round A --at 2020-06-01T10:00 3=2000")
+    enter("swap A 3 --at 2020-07-01T10:00")
+    expect_report(
+      "export",
+      """
+        string,position,time,event,micro_ohms,baseline,drift,flag
+        A,1,2020-02-01T09:00+00:00,reading,3000,2990,3,ok
+        A,1,2020-03-01T09:00+00:00,reading,3020,2990,10,ok
+        A,1,2020-04-01T09:00+00:00,reading,2990,2990,0,ok
+        A,1,2020-05-01T09:00+00:00,reading,3600,2990,204,warning
+        A,2,2020-02-01T09:00+00:00,reading,6000,6000,0,ok
+        A,2,2020-03-01T09:00+00:00,reading,6010,6000,1,ok
+        A,2,2020-04-01T09:00+00:00,reading,6020,6000,3,ok
+        A,2,2020-05-01T09:00+00:00,reading,5900,6000,-16,ok
+        A,3,2020-02-01T09:00+00:00,reading,4000,3900,25,ok
+        A,3,2020-03-01T09:00+00:00,reading,4040,3900,35,ok
+        A,3,2020-04-01T09:00+00:00,reading,3900,3900,0,ok
+        A,3,2020-05-01T09:00+00:00,reading,6400,3900,641,failure
+        A,3,2020-06-01T10:00+00:00,swap,,,,
+        A,3,2020-06-01T10:00+00:00,reading,2000,2000,0,ok
+        A,3,2020-07-01T10:00+00:00,swap,,,,
+        """,
+    )
+  })
+}
+
+const export_header = "string,position,time,event,micro_ohms,baseline,drift,flag"
+
+test "an export covers the strings that show does, and only quotes a comma or a quote"
+    with scenarios {
+  with_ledger(() => {
+    for name in ["\u{feff}x", "UPS 2, left", `19" rack`, "=B 1"] {
+      enter("add-string '{name}' 1 --at 2020-01-01T08:00")
+      enter("swap '{name}' 1 --at 2020-02-01T09:00")
+    }
+
+    rows = [`"19"" rack"`, "=B 1", `"UPS 2, left"`, "\u{feff}x"].map(
+      cell => "{cell},1,2020-02-01T09:00+00:00,swap,,,,"
+    )
+    expect_report("export", "{export_header}\n{rows.join("\n")}")
+    expect_report("export '=B 1'", "{export_header}\n{rows[1]}")
+    expect_report("export A", export_header)
+    expect jars("export B") == failure(1, "there's no string called B")
+    expect run_command("missing export") == run_command("missing show")
+  })
+}
+
 test "a swap that was forgotten until after the round can be put right" with scenarios {
   with_ledger(() => {
     enter_rounds()

@@ -209,3 +209,40 @@ fn readings_table(jar: Jar, levels: Levels, local: Zone) -> Text {
 
   unicode.format_table(rows, [:left, :right, :right])
 }
+
+// Lists every reading and swap as comma-separated values, in a form that can be imported.
+pub fn export(ledger: Ledger, only: Name?, local: Zone) -> Text {
+  claim fails == (only is some(name) and not ledger.strings.has(name))
+
+  var lines = "string,position,time,event,micro_ohms,baseline,drift,flag\n"
+  for name in chosen_names(ledger, only) {
+    string = ledger.string(name)
+    for index in 0..string.size() {
+      place = "{name_cell(name)},{index + 1}"
+      for id in string.jars_of(string.positions.id_at(index)) {
+        lines.add(exported_jar(place, string.jars.at(id), string.levels, local))
+      }
+    }
+  }
+
+  lines
+}
+
+// Returns a line for each of the jar's readings, and then one for the swap that retired it.
+fn exported_jar(place: Str, jar: Jar, levels: Levels, local: Zone) -> Text {
+  var lines = ""
+  for index, reading in jar.readings {
+    base = jar.baseline() else panic("a jar with a reading has a baseline")
+    drift = jar.drift_of(index)
+    cells = "{reading.micro_ohms},{base},{drift},{levels.flag(drift).name}"
+    lines.add("{place},{times.format(reading.taken_at, local)},reading,{cells}\n")
+  }
+
+  if jar.retired_at is some(time) { lines.add("{place},{times.format(time, local)},swap,,,,\n") }
+  lines
+}
+
+// `csv.Writer` would also quote a name that begins with U+FEFF. No name holds a line break.
+fn name_cell(name: Name) -> Text {
+  if name.has(',') or name.has('"') { "\"{name.replace("\"", "\"\"")}\"" } else { name }
+}
