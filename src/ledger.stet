@@ -9,7 +9,7 @@ fn is_name(text: Str) -> Bool {
   not text.is_blank() and not text.char_list().any(char => char.is_unsafe_to_print())
 }
 
-// One change is one record in the log, so it's saved whole or not at all.
+// A change to one string. All of a command's changes are saved in one record of the log.
 pub data Change { string: Name, action: Action }
 
 pub type Action =
@@ -23,11 +23,28 @@ pub type Action =
 
 pub Change is Bytes { is_saved = true }
 
-pub proof fn change_reads_back_as_written(change: Change) {
-  claim bytes.try_decode<Change>(bytes.encode(change)) == change
+// No change's bytes begin with this.
+const list_mark: u8 = 0
+
+// A change on its own is written as every version has written it, and several as a marked list.
+pub fn encode(changes: List<Change>) -> List<u8> {
+  if changes is [only] { bytes.encode(only) } else { [list_mark] + bytes.encode(changes) }
+}
+
+pub fn decode(record: [u8]) -> List<Change>? {
+  if record.first() == list_mark { return bytes.try_decode<List<Change>>(record[1..]) }
+  [try bytes.try_decode<Change>(record)]
+}
+
+pub proof fn changes_read_back_as_written(changes: List<Change>) {
+  claim decode(encode(changes)) == changes
 }
 
 pub type NameError = no_such_string(Text) | name_taken(Text)
+
+// Which of a list of changes was refused, and why.
+pub data Refused { index: Size, reason: Reason }
+pub type Reason = name(NameError) | rule(Refusal)
 
 pub type Ledger { pub readonly strings: Map<Name, BatteryString> }
 
@@ -83,6 +100,26 @@ pub fn Ledger.apply(edit self, change: Change) -> Outcome {
       :recorded
     }
   }
+}
+
+// Makes the changes in order, and returns the outcome of each. If one is refused, those before it
+// stay made, so the caller has to drop the ledger.
+pub fn Ledger.apply_all(edit self, changes: [Change]) -> List<Outcome> {
+  var outcomes = List<Outcome>()
+  for index, change in changes {
+    outcome = @apply(change) catch failure {
+      reason: Reason = match failure {
+        NameError(error) => :name(error)
+        Refusal(refusal) => :rule(refusal)
+      }
+
+      fail Refused { index, reason }
+    }
+
+    outcomes.push(outcome)
+  }
+
+  outcomes
 }
 
 // True if every string but the one with this name is as it was.

@@ -30,3 +30,27 @@ test "a name has to be visible, and safe to print" {
 test "a change reads back as it was written" (change: Change) {
   expect bytes.try_decode<Change>(bytes.encode(change)) == change
 }
+
+test "any number of changes read back as they were written" (changes: List<Change>) {
+  expect decode(encode(changes)) == changes
+}
+
+test "a change on its own is written as earlier versions wrote it" (change: Change) {
+  expect encode([change]) == bytes.encode(change)
+}
+
+test "a list of changes has an outcome for each, or else names the one that's refused" {
+  var ledger = Ledger()
+  _ = ledger.make("A", :add_string(2, day(1)))
+  swap = Change { string: "A", action: :swap(1, day(2)) }
+  expect ledger.apply_all([swap, swap]) == [:recorded, :already_recorded]
+  expect ledger.apply_all([swap, Change { ..swap, string: "B" }]) fails Refused {
+    index: 1,
+    reason: :name(:no_such_string("B")),
+  }
+
+  expect ledger.apply_all([Change { ..swap, action: :swap(3, day(2)) }, swap]) fails Refused {
+    index: 0,
+    reason: :rule(:no_such_position(3, 2)),
+  }
+}

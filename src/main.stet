@@ -74,7 +74,7 @@ fn When.past_moment(self, local: Zone) -> Moment {
 }
 
 fn record(folder: Path, string: Name, action: Action) -> Text {
-  messages.outcome(storage.save(folder, Change { string, action }))
+  messages.outcome(storage.save(folder, [Change { string, action }]))
 }
 
 // Carries out the command, and returns what to print.
@@ -86,8 +86,8 @@ fn run(folder: Path, command: Command, local: Zone) -> Text {
   spec is_report = command is :flags(_) | :show(_) | :history(_, _) | :export(_)
   claim if is_report { storage.save never called }
   claim if succeeds and not is_report {
-    any storage.save(_, _) returned outcome {
-      result == if outcome == :recorded { "recorded\n" } else { "already recorded\n" }
+    any storage.save(_, _) returned outcomes {
+      result == if outcomes.has(:recorded) { "recorded\n" } else { "already recorded\n" }
     }
   }
 
@@ -129,6 +129,7 @@ fn main() -> u8 {
       BadArgument(bad) => report_error(exit_bad_argument, bad.message)
       entries.Problem(e) => report_error(exit_bad_argument, messages.entry_problem(e))
       ledger.NameError(e) => report_error(exit_refused, messages.name_error(e))
+      ledger.Refused(e) => report_error(exit_refused, messages.reason(e.reason, local))
       battery_string.Refusal(e) => report_error(exit_refused, messages.refusal(e, local))
       storage.Problem(e) => report_error(exit_io_failed, messages.storage_problem(e))
     }

@@ -2,13 +2,12 @@
 import zone { Zone }
 import ./battery_string { Outcome, Refusal }
 import ./entries
-import ./ledger { NameError }
+import ./ledger { NameError, Reason }
 import ./storage
 import ./times
 
-pub table outcome(outcome: Outcome) -> Str {
-  :recorded         => "recorded\n"
-  :already_recorded => "already recorded\n"
+pub fn outcome(outcomes: [Outcome]) -> Str {
+  if outcomes.has(:recorded) { "recorded\n" } else { "already recorded\n" }
 }
 
 pub fn entry_problem(problem: entries.Problem) -> Text {
@@ -17,6 +16,13 @@ pub fn entry_problem(problem: entries.Problem) -> Text {
     :repeated(position) => "position {position} is given twice"
     :mixed_forms => "give a position with every reading, or with none"
     :no_readings => "the round has no readings"
+  }
+}
+
+pub fn reason(reason: Reason, local: Zone) -> Text {
+  match reason {
+    :name(error) => name_error(error)
+    :rule(broken) => refusal(broken, local)
   }
 }
 

@@ -1,10 +1,9 @@
 // Keeps a ledger in a folder, as a write-ahead log of its changes.
-import bytes
 import io
 import server/wal
 import ./battery_string { Outcome }
 import ./checkpoint
-import ./ledger { Change, Ledger }
+import ./ledger { Change, Ledger, decode, encode }
 
 const log_name = "ledger"
 
@@ -40,19 +39,22 @@ pub fn load(folder: Path) -> Ledger {
   ledger
 }
 
-// Makes the change, and returns once it's safely on disk. Only a new string can start a ledger.
-pub fn save(folder: Path, change: Change) -> Outcome {
-  // A change is a single record, which is only written once the ledger has accepted it.
+// Makes all of the changes or none, and returns the outcome of each once they're safely on disk.
+// Only a new string can start a ledger.
+pub fn save(folder: Path, changes: List<Change>) -> List<Outcome> {
+  // The changes are a single record, which is only written once the ledger has accepted them all.
   claim wal.BlockingLog.append.calls.size <= 1
   claim before wal.BlockingLog.append(_, record) {
-    last Ledger.apply(_, change) returned :recorded and record == bytes.encode(change)
+    last Ledger.apply_all(_, changes) returned outcomes
+      and outcomes.has(:recorded)
+      and record == encode(changes)
   }
 
-  claim if succeeds and result == :recorded { wal.BlockingLog.append returned _ }
+  claim if succeeds and result.has(:recorded) { wal.BlockingLog.append returned _ }
 
   // The answer is the ledger's own, and isn't given from a log that a power cut could still undo.
   claim if succeeds {
-    last Ledger.apply(_, change) returned outcome and outcome == result
+    last Ledger.apply_all(_, changes) returned outcomes and outcomes == result
   }
 
   claim if succeeds { wal.BlockingLog.repair returned true }
@@ -71,7 +73,7 @@ pub fn save(folder: Path, change: Change) -> Outcome {
     wal.BlockingLog.checkpoint_if_due,
   ]
 
-  if change.action is :add_string(_, _) {
+  if changes.any(change => change.action is :add_string(_, _)) {
     io.make_folders(folder) catch e { fail Problem.not_saved("{e}") }
   } else {
     require_ledger(folder)
@@ -89,18 +91,18 @@ pub fn save(folder: Path, change: Change) -> Outcome {
     fail Problem.maybe_saved("the log couldn't be recovered after a crash")
   }
 
-  outcome = ledger.apply(change)
-  if outcome is :recorded {
-    log.append(bytes.encode(change)) catch e {
+  outcomes = ledger.apply_all(changes)
+  if outcomes.has(:recorded) {
+    log.append(encode(changes)) catch e {
       reason = e.operator_message()
       fail if e.had_no_effect() { Problem.not_saved(reason) } else { Problem.maybe_saved(reason) }
     }
 
     log.set_checkpoint_size(min_checkpoint_bytes)
-    log.checkpoint_if_due(put => checkpoint.each_change(ledger, each => put(bytes.encode(each))))
+    log.checkpoint_if_due(put => checkpoint.each_change(ledger, each => put(encode([each]))))
   }
 
-  outcome
+  outcomes
 }
 
 // A mistyped folder mustn't look like an empty ledger, or become one.
@@ -125,13 +127,13 @@ fn missing_file_problem(folder: Path) -> Problem {
   :no_ledger
 }
 
-// A saved change passes the same checks as a new one. Returns false if it doesn't.
+// Saved changes pass the same checks as new ones. Returns false if they don't.
 fn replay(edit ledger: Ledger, record: [u8]) -> Bool {
-  claim result == (Ledger.apply returned _)
-  claim (Ledger.apply called) == (bytes.try_decode<Change>(record) is not none)
-  claim before Ledger.apply(_, applied) { bytes.try_decode<Change>(record) == applied }
+  claim result == (Ledger.apply_all returned _)
+  claim (Ledger.apply_all called) == (decode(record) is not none)
+  claim before Ledger.apply_all(_, applied) { decode(record) is some(saved) and saved == applied }
 
-  change = bytes.try_decode<Change>(record) else return false
-  _ = ledger.apply(change) catch _ { return false }
+  changes = decode(record) else return false
+  _ = ledger.apply_all(changes) catch _ { return false }
   true
 }

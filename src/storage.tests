@@ -1,3 +1,4 @@
+import bytes
 import ./helpers { day }
 import ./ledger { Action }
 
@@ -11,4 +12,14 @@ test "a saved record that's unreadable or breaks a rule isn't passed over" {
   expect not replay(edit ledger, record_of(:swap(1, day(3))))
   expect not replay(edit ledger, "not a change")
   expect ledger.string("A").jars.size() == 1
+}
+
+test "a record of several changes is refused if any of them breaks a rule" {
+  start = Change { string: "A", action: :add_string(1, day(1)) }
+  swap = Change { string: "A", action: :swap(1, day(3)) }
+  early_swap = Change { string: "A", action: :swap(1, day(2)) }
+  var whole = Ledger(), broken = Ledger()
+  expect replay(edit whole, encode([start, early_swap, swap]))
+  expect whole.string("A").jars.size() == 3
+  expect not replay(edit broken, encode([start, swap, early_swap]))
 }
