@@ -21,6 +21,16 @@ pub fn parse(text: Str, local: Zone) -> Moment {
   }
 }
 
+// Reads a time in a file, where it may also have a space for the T, and seconds, which are dropped.
+pub fn parse_cell(cell: Str, local: Zone) -> Moment {
+  if not has_every_digit(cell) { fail Problem.malformed }
+
+  separator = if cell[10] == ' ' { "T" } else { cell[10..11] }
+  rest = cell[16..]
+  offset = if rest.bytes is [':', '0'..='5', '0'..='9', ..] { rest[3..] } else { rest }
+  parse("{cell[..10]}{separator}{cell[11..16]}{offset}", local)
+}
+
 // `zone.parse` lets a field be short or begin with a space, and would read 09:3 as 09:03.
 fn has_every_digit(text: Str) -> Bool {
   shape = "####-##-##T##:##"

@@ -58,3 +58,31 @@ test "a time is read as it's written, and one slip in it never makes another tim
     }
   }
 }
+
+test "a time in a file may have a space for the T, and seconds, which never round it up" (
+  minutes: u32,
+  offset: Offset,
+) {
+  utc = Zone.new_utc()
+  moment = Moment.epoch() + 1m * Int(minutes / 2)
+  for pattern in ["%FT%H:%M", "%F %H:%M", "%FT%H:%M:00", "%F %H:%M:59"] {
+    cell = "{utc.format(pattern, moment)}{offset.suffix}"
+    expect parse_cell(cell, utc) == moment - 1m * offset.minutes
+  }
+}
+
+test "a time in a file is otherwise as strict as one that's typed" {
+  expect parse_cell("2026-10-25 02:30:10", berlin()) fails :ambiguous
+  expect parse_cell("2026-03-29 02:30:10", berlin()) fails :skipped
+  for clock in ["09:3", "9:30:15", "09:3:15", " 09:30", "09:30 ", "09:30:15 ", "09:3é"] {
+    expect parse_cell("2026-01-05 {clock}", berlin()) fails :malformed
+  }
+
+  for seconds in ["", "1", "1Z", "60", "155", "15.5", "15:15", "1é", "15é"] {
+    expect parse_cell("2026-01-05 09:30:{seconds}", berlin()) fails :malformed
+  }
+
+  for cell in ["", "2026-01-05", "2026-01-05_09:30", "2026-01-05\u{a0}09:30"] {
+    expect parse_cell(cell, berlin()) fails :malformed
+  }
+}
