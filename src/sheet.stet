@@ -1,0 +1,167 @@
+// Reads a file of readings and swaps, in comma-separated values, as changes to a ledger.
+import csv
+import zone { Zone }
+import ./battery_string { PositionNumber }
+import ./drift { MicroOhms }
+import ./ledger { Action, Change, Name }
+import ./times
+import ./units { Unit }
+
+// What the command line gives in place of a column.
+pub data Given { string: Name? = none, time: Moment? = none }
+
+// `line` is where the row starts in its file.
+pub data Row { line: Size, string: Name, position: PositionNumber, time: Moment, event: Event }
+pub type Event = swap | reading(MicroOhms)
+
+// The rows are in the order that they take effect. `skipped` counts the readings with no value.
+pub data Sheet { rows: List<Row>, skipped: Size }
+
+pub type Column = string | position | time | event | micro_ohms | milliohms
+
+pub type Problem = at_line(Size, Fault) | no_rows
+
+pub type Fault =
+  | not_utf8
+  | not_csv(csv.ErrorKind)
+  | missing_column(Column)
+  | repeated_column(Column)
+  | column_and_option(Column)
+  | not_one_unit
+  | wrong_cell_count(found: Size, expected: Size)
+  | bad_name
+  | bad_position(Text)
+  | bad_time(Text, times.Problem)
+  | in_the_future(now: Moment)
+  | bad_event(Text)
+  | bad_reading(Text, Unit)
+  | swap_with_value
+
+// Reads and checks the whole file. None of this depends on what a ledger holds.
+pub fn parse(file: [u8], given: Given, local: Zone, now: Moment) -> Sheet {
+  text = file.utf8() else fail Problem.at_line(first_line_not_utf8(file), :not_utf8)
+
+  // `csv.named_reader` would refuse a repeated name even in columns that are ignored.
+  var reader = csv.reader(text, ',')
+  if not advance(edit reader) { fail Problem.no_rows }
+  header = read_header(reader.row, given) catch fault { fail Problem.at_line(reader.line, fault) }
+
+  var rows = List<Row>(), skipped: Size = 0
+  while advance(edit reader) {
+    line = reader.line
+    found = header.read_row(reader.row, line, local, now) catch fault {
+      fail Problem.at_line(line, fault)
+    }
+
+    if found is some(row) { rows.push(row) } else { skipped += 1 }
+  }
+
+  if rows.is_empty() { fail Problem.no_rows }
+  Sheet { rows: in_time_order(rows), skipped }
+}
+
+fn first_line_not_utf8(file: [u8]) -> Size {
+  index = file.split('\n').list().find_where(line => line.utf8() is none)
+    else panic("lines of UTF-8 make a file of UTF-8")
+  index + 1
+}
+
+// Moves on to the next row that isn't blank, and returns false if there's none.
+fn advance(edit reader: csv.Reader) -> Bool {
+  reader.next() catch e { fail Problem.at_line(e.line, :not_csv(e.kind)) }
+}
+
+// A minute's swaps come before its readings. Other ties stay in the file's order.
+fn in_time_order(take rows: List<Row>) -> List<Row> {
+  rows.sort_by(row => (row.time, row.event is :reading(_)))
+  rows
+}
+
+// Where each row has its cells, counting from 0.
+data Header {
+  size: Size,
+  string: Source<Name>,
+  position: Size,
+  time: Source<Moment>,
+  event: Size?,
+  value: Size,
+  unit: Unit,
+}
+
+type Source<T> = cell(Size) | option(T)
+
+fn read_header(names: [Text], given: Given) -> Header {
+  var columns = Map<Column, Size>()
+  for index, name in names {
+    column = Column.from_name(name.lower_ascii()) else continue
+    if columns.has(column) { fail Fault.repeated_column(column) }
+    columns[column] = index
+  }
+
+  string = source(columns, :string, given.string)
+  position = columns.get(:position) else fail Fault.missing_column(:position)
+  time = source(columns, :time, given.time)
+  (value, unit) = match (columns.get(:micro_ohms), columns.get(:milliohms)) {
+    (some(index), none) => (index, Unit.micro_ohms)
+    (none, some(index)) => (index, Unit.milliohms)
+    else => fail Fault.not_one_unit
+  }
+
+  Header { size: names.size, string, position, time, event: columns.get(:event), value, unit }
+}
+
+fn source<T: Copy>(columns: Map<Column, Size>, column: Column, option: T?) -> Source<T> {
+  match (columns.get(column), option) {
+    (some(index), none) => :cell(index)
+    (none, some(value)) => :option(value)
+    (none, none) => fail Fault.missing_column(column)
+    (some(_), some(_)) => fail Fault.column_and_option(column)
+  }
+}
+
+// Returns none for a reading with no value, whatever its other cells hold.
+fn Header.read_row(self, cells: [Text], line: Size, local: Zone, now: Moment) -> Row? {
+  // One cell too few or too many would shift the later ones to other columns.
+  if cells.size != @size { fail Fault.wrong_cell_count(cells.size, @size) }
+
+  event =
+    try read_event(if @event is some(index) { cells[index] } else { "" }, cells[@value], @unit)
+  string = match @string {
+    :option(name) => name
+    :cell(index) => Name.of(cells[index]) else fail Fault.bad_name
+  }
+
+  position = read_position(cells[@position]) else fail Fault.bad_position(cells[@position])
+  time = match @time {
+    :option(moment) => moment
+    :cell(index) => times.parse_cell(cells[index], local) catch e {
+      fail Fault.bad_time(cells[index], e)
+    }
+  }
+
+  if time > now { fail Fault.in_the_future(now) }
+  Row { line, string, position, time, event }
+}
+
+fn read_event(kind: Str, value: Str, unit: Unit) -> Event? {
+  match kind {
+    "swap" => if value.is_empty() { :swap } else { fail Fault.swap_with_value }
+    "reading" | "" => {
+      if value.is_empty() { return none }
+      :reading(unit.read(value) else fail Fault.bad_reading(value, unit))
+    }
+    else => fail Fault.bad_event(kind)
+  }
+}
+
+fn read_position(cell: Str) -> PositionNumber? { PositionNumber.of(try cell.to_int()) }
+
+// Returns the change that typing the row as a `round` or a `swap` would make.
+pub fn Row.change(self) -> Change {
+  action: Action = match @event {
+    :swap => :swap(@position, @time)
+    :reading(micro_ohms) => :round(@time, Map.of_pairs([(@position, micro_ohms)]), none)
+  }
+
+  Change { string: @string, action }
+}

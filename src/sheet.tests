@@ -1,0 +1,102 @@
+import ./helpers { day }
+
+// The clock says 10 January 1970.
+fn read(file: [u8], given: Given = Given {}) -> Sheet { parse(file, given, Zone.new_utc(), day(9)) }
+
+const header = "string,position,time,event,micro_ohms\n"
+const good_row = "A,1,1970-01-02T00:00,,3500\n"
+
+fn row_at(line: Size, on: Int, event: Event) -> Row {
+  Row { line, string: "A", position: 1, time: day(on), event }
+}
+
+test "columns come in any order and case, and others are ignored even if they're repeated" {
+  file =
+    "\u{feff}Note,MilliOhms,TIME,note,,Position,Note,String\r\nx,3.51,1970-01-02 00:00:59,,,1,,A"
+  expect read(file) == Sheet { rows: [row_at(2, 1, :reading(3510))], skipped: 0 }
+}
+
+test "an option stands in for a missing column" {
+  given = Given { string: "A", time: day(1) }
+  expect read("position,micro_ohms\n1,3500\n", given).rows == [row_at(2, 1, :reading(3500))]
+}
+
+test "a header needs each thing just once" {
+  expect read("position,time,micro_ohms") fails :at_line(1, :missing_column(:string))
+  expect read("string,position,micro_ohms") fails :at_line(1, :missing_column(:time))
+  expect read("string, position,time,micro_ohms") fails :at_line(1, :missing_column(:position))
+  expect read("string,position,time") fails :at_line(1, :not_one_unit)
+  expect read("string,position,time,micro_ohms,milliohms") fails :at_line(1, :not_one_unit)
+  expect read("string,position,time,micro_ohms,Time") fails :at_line(1, :repeated_column(:time))
+  expect read(header, Given { string: "A" }) fails :at_line(1, :column_and_option(:string))
+  expect read(header, Given { time: day(1) }) fails :at_line(1, :column_and_option(:time))
+}
+
+test "rows take effect by time, with a minute's swaps first, and otherwise as they're written" {
+  file = """
+    {header}A,1,1970-01-03T00:00:10,reading,3002
+    A,1,1970-01-03T00:00:05,,3001
+    A,1,1970-01-03T00:00:50,swap,
+    A,1,1970-01-03T23:00+23:00,,3003
+    A,1,1970-01-02T00:00,,3000
+    """
+  expect read(file).rows == [
+    row_at(6, 1, :reading(3000)),
+    row_at(4, 2, :swap),
+    row_at(2, 2, :reading(3002)),
+    row_at(3, 2, :reading(3001)),
+    row_at(5, 2, :reading(3003)),
+  ]
+}
+
+test "a reading with no value is skipped, and a file needs some other row" {
+  skipped = "A,2,1970-01-02T00:00,reading,\nA,3,,,\"\"\n,,,,\n\n"
+  expect read(header + good_row + skipped)
+    == Sheet { rows: [row_at(2, 1, :reading(3500))], skipped: 3 }
+  expect read(each("", "\u{feff}", "\n\r\n", header, header + skipped)) fails :no_rows
+}
+
+test "a quoted cell may hold commas and quotes, and no cell is trimmed" {
+  file = "{header}\"19\"\" rack, left\",1,1970-01-02T00:00,,1\n A ,1,1970-01-02T00:00,,1\n"
+  expect read(file).rows.map(row => row.string) == [`19" rack, left`, " A "]
+}
+
+fn expect_fault(row: [u8], fault: Fault) {
+  expect read(concat([header, good_row, row, "\n", good_row])) fails Problem.at_line(3, fault)
+}
+
+test "one bad row refuses the file, and its line is given" {
+  expect_fault("A,1,1970-01-02T00:00,", :wrong_cell_count(4, 5))
+  expect_fault("A,1,1970-01-02T00:00,,3,51", :wrong_cell_count(6, 5))
+  expect_fault(" ", :wrong_cell_count(1, 5))
+  expect_fault(",1,1970-01-02T00:00,,3500", :bad_name)
+  expect_fault("\"A\nB\",1,1970-01-02T00:00,,3500", :bad_name)
+  expect_fault("A,0,1970-01-02T00:00,,3500", :bad_position("0"))
+  expect_fault("A,65536,1970-01-02T00:00,swap,", :bad_position("65536"))
+  expect_fault("A,1,1970-01-02,,3500", :bad_time("1970-01-02", :malformed))
+  expect_fault("A,1,1970-01-10T00:01,,3500", :in_the_future(day(9)))
+  expect_fault("A,1,1970-01-10T00:01,swap,", :in_the_future(day(9)))
+  expect_fault("A,1,1970-01-02T00:00,Swap,", :bad_event("Swap"))
+  expect_fault("A,1,1970-01-02T00:00,swap,3500", :swap_with_value)
+  expect_fault("A,1,1970-01-02T00:00,, ", :bad_reading(" ", :micro_ohms))
+  expect_fault("A,1,1970-01-02T00:00,,3.51", :bad_reading("3.51", :micro_ohms))
+  expect_fault("\"A,1,1970-01-02T00:00,,3500", :not_csv(:unclosed_quote))
+  expect_fault("A\"B,1,1970-01-02T00:00,,3500", :not_csv(:bare_quote))
+  expect_fault(concat(["S", [0xfc], "d,1,1970-01-02T00:00,,3500"]), :not_utf8)
+}
+
+test "a row in the clock's own minute isn't in the future" {
+  expect read("{header}A,1,1970-01-10T00:00:59,swap,").rows == [row_at(2, 9, :swap)]
+}
+
+test "lines are counted through blank ones, and through the breaks in a quoted cell" {
+  file = "\r\nposition,micro_ohms,note\r\n\r\n1,3500,\"two\r\nlines\"\r\n1,3500,\r\n"
+  expect read(file, Given { string: "A", time: day(1) }).rows.map(row => row.line) == [4, 6]
+}
+
+test "any damage to a file is read or refused, without a panic" (at: u8, damage: List<u8>) {
+  file = "{header}{good_row}\"A\",1,1970-01-03 00:00:15+01:00,swap,\r\n".bytes
+  cut = Int(at) % file.size
+  sheet = read(concat([file[..cut], damage, file[cut + 1..]])) catch _ { return }
+  expect not sheet.rows.is_empty()
+}
