@@ -10,6 +10,7 @@ import ./entries
 import ./ledger { Action, Change, Name }
 import ./messages
 import ./reports
+import ./sheet { Given, Sheet }
 import ./storage
 import ./times
 
@@ -27,6 +28,7 @@ type Command =
   | swap(string: Name, position: PositionNumber, When)  // replace the jar in a position
   | strike(string: Name, position: PositionNumber, When)  // take back the reading taken at a time
   | strike_swap(string: Name, position: PositionNumber, When)  // take back the swap made at a time
+  | import(file: cli.File, Import)  // enter the readings and swaps in a comma-separated file
   | set_levels(string: Name, NewLevels)  // set the drifts at which a string's jars are flagged
   | flags(string: Name?)  // list the jars past the warning or failure level, with drift in permille
   | show(string: Name?)  // list every jar in service
@@ -41,6 +43,11 @@ data When {
   at: Text,  // when it happened, such as 2027-01-05T09:30
 }
 
+data Import {
+  string: Name?,  // the string of every row, if the file has no such column
+  at: Text?,      // the time of every row, if the file has no such column
+}
+
 data NewLevels {
   warning: Int,  // 200 until it's set
   failure: Int,  // 500 until it's set
@@ -48,6 +55,7 @@ data NewLevels {
 
 Options is cli.Cli { folder as "LEDGER", command as "COMMAND" }
 When is cli.Cli { at as "--at TIME" }
+Import is cli.Cli { string as "--string NAME", at as "--at TIME" }
 
 NewLevels is cli.Cli {
   warning as "--warning PERMILLE", failure as "--failure PERMILLE"
@@ -77,9 +85,26 @@ fn record(folder: Path, string: Name, action: Action) -> Text {
   messages.outcome(storage.save(folder, [Change { string, action }]))
 }
 
+fn read_sheet(file: Path, options: Import, local: Zone) -> Sheet {
+  time: Moment? = if options.at is some(at) { When { at }.past_moment(local) } else { none }
+  contents = io.read(file) catch e { fail BadArgument { message: "{e}" } }
+  sheet.parse(contents, Given { string: options.string, time }, local, Clock.now())
+}
+
+// The ledger's refusal of one of a file's rows.
+data RefusedRow { line: Size, reason: ledger.Reason }
+
+fn import_sheet(folder: Path, parsed: Sheet) -> Text {
+  outcomes = storage.save(folder, parsed.changes()) catch ledger.Refused(refused) {
+    fail RefusedRow { line: parsed.rows[refused.index].line, reason: refused.reason }
+  }
+
+  messages.outcome(outcomes) + messages.counts(parsed, outcomes)
+}
+
 // Carries out the command, and returns what to print.
 fn run(folder: Path, command: Command, local: Zone) -> Text {
-  // A command is one change at most, so a crash can't leave half of it.
+  // A command saves once at most, so a crash can't leave half of it.
   claim storage.save.calls.size <= 1
 
   // A report writes nothing, and any other command says truly what became of its change.
@@ -87,7 +112,8 @@ fn run(folder: Path, command: Command, local: Zone) -> Text {
   claim if is_report { storage.save never called }
   claim if succeeds and not is_report {
     any storage.save(_, _) returned outcomes {
-      result == if outcomes.has(:recorded) { "recorded\n" } else { "already recorded\n" }
+      said = if outcomes.has(:recorded) { "recorded\n" } else { "already recorded\n" }
+      if command is :import(_, _) { result.starts_with(said) } else { result == said }
     }
   }
 
@@ -103,6 +129,7 @@ fn run(folder: Path, command: Command, local: Zone) -> Text {
     :strike(string, position, when) => record(folder, string, :strike(position, when.moment(local)))
     :strike_swap(string, position, when) =>
       record(folder, string, :strike_swap(position, when.moment(local)))
+    :import(file, options) => import_sheet(folder, read_sheet(file.path(), options, local))
     :set_levels(string, NewLevels { warning, failure }) =>
       record(folder, string, :set_levels(Levels { warning, failure }))
     :flags(only) => reports.flags(storage.load(folder), only, local)
@@ -128,6 +155,9 @@ fn main() -> u8 {
     return match failure {
       BadArgument(bad) => report_error(exit_bad_argument, bad.message)
       entries.Problem(e) => report_error(exit_bad_argument, messages.entry_problem(e))
+      sheet.Problem(e) => report_error(exit_bad_argument, messages.sheet_problem(e, local))
+      RefusedRow(e) =>
+        report_error(exit_refused, "line {e.line}: {messages.reason(e.reason, local)}")
       ledger.NameError(e) => report_error(exit_refused, messages.name_error(e))
       ledger.Refused(e) => report_error(exit_refused, messages.reason(e.reason, local))
       battery_string.Refusal(e) => report_error(exit_refused, messages.refusal(e, local))

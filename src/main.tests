@@ -840,5 +840,178 @@ test "an earlier version's ledger gives the same reports, and takes changes to i
     expect jars("flags 'A '").stdout.contains("~3500    5250   +500  warning")
     enter("swap 'A ' 1 --at 2020-05-01T10:00")
     expect jars("flags A") == failure(1, "there's no string called A")
+
+    write_file("own.csv", jars("export").stdout + "A ,1,2020-06-01T09:00,,3000,,,\n")
+    expect jars("import own.csv") == imported("recorded", 1, 0, 3, 0)
+    write_file("tester.csv", "position,milliohms\n1,3.1\n")
+    expect jars("import tester.csv --string 'A ' --at 2020-07-01T09:00")
+      == imported("recorded", 1, 0, 0, 0)
+  })
+}
+
+fn imported(outcome: Str, readings: Int, swaps: Int, repeats: Int, skipped: Int) -> CommandResult {
+  counts = "new readings: {readings}, new swaps: {swaps}, repeats: {repeats}, skipped: {skipped}"
+  CommandResult { stdout: "{outcome}\n{counts}\n" }
+}
+
+const history_file = """
+  time,string,position,event,micro_ohms,note
+  2026-07-06T09:00+00:00,A,2,reading,2900,new jar
+  2026-07-06T09:00+00:00,A,2,swap,,
+  2026-04-06T09:00+00:00,A,1,,3480,
+  2026-04-06T09:00+00:00,A,2,,5400,"bulging, order a jar"
+  2026-04-06T09:00+00:00,A,3,,,no access
+  2026-01-05T09:00+00:00,A,1,,3500,
+  2026-01-05T09:00+00:00,A,2,,3470,
+  2026-01-05T09:00+00:00,A,3,,3600,
+
+  2026-01-05T10:00+01:00,A,3,,3600,the same reading
+  2026-01-05T09:30+00:00,"UPS 2, left",1,,410,
+
+  """
+
+const tester_file = "\u{feff}Position,Volts,Milliohms,Time\r\n"
+  + "1,13.52,4.35,2026-10-05 09:03:27+00:00\r\n"
+  + "2,13.49,3,2026-10-05 09:03:59+00:00\r\n"
+  + "3,13.11,5.401,2026-10-05 09:04:31+00:00\r\n"
+
+// Runs a scene on a machine that has imported `history_file`, and has `tester_file` ready.
+fn with_history(scene: fn()) {
+  scenarios.run(main, autostart: false, settings: ["TZ=UTC"], () => {
+    move_clock(24h * 365 * 5)
+    expect jars("add-string A 3 --at 2026-01-05T08:00+00:00").stdout == "recorded\n"
+    enter("add-string 'UPS 2, left' 1 --at 2026-01-05T08:00+00:00")
+    write_file("history.csv", history_file)
+    write_file("tester.csv", tester_file)
+    expect jars("import history.csv") == imported("recorded", 7, 1, 1, 1)
+    scene()
+  })
+}
+
+fn log_contents() -> List<List<u8>?> { log_files.map(file => read_file_bytes(file)) }
+
+test "a spreadsheet and a tester's file are imported, and can be exported" with scenarios {
+  with_history(() => {
+    expect jars("import tester.csv --string A") == imported("recorded", 3, 0, 0, 0)
+    expect_report(
+      "export",
+      """
+        string,position,time,event,micro_ohms,baseline,drift,flag
+        A,1,2026-01-05T09:00+00:00,reading,3500,3480,5,ok
+        A,1,2026-04-06T09:00+00:00,reading,3480,3480,0,ok
+        A,1,2026-10-05T09:03+00:00,reading,4350,3480,250,warning
+        A,2,2026-01-05T09:00+00:00,reading,3470,3470,0,ok
+        A,2,2026-04-06T09:00+00:00,reading,5400,3470,556,failure
+        A,2,2026-07-06T09:00+00:00,swap,,,,
+        A,2,2026-07-06T09:00+00:00,reading,2900,2900,0,ok
+        A,2,2026-10-05T09:03+00:00,reading,3000,2900,34,ok
+        A,3,2026-01-05T09:00+00:00,reading,3600,3600,0,ok
+        A,3,2026-10-05T09:04+00:00,reading,5401,3600,500,failure
+        "UPS 2, left",1,2026-01-05T09:30+00:00,reading,410,410,0,ok
+        """,
+    )
+  })
+}
+
+test "importing a file again records nothing, but for what was struck since" with scenarios {
+  with_history(() => {
+    before = (log_contents(), jars("export"))
+    expect jars("import history.csv") == imported("already recorded", 0, 0, 9, 1)
+    expect log_contents() == before.0
+
+    enter("strike A 1 --at 2026-04-06T09:00")
+    expect jars("import history.csv") == imported("recorded", 1, 0, 8, 1)
+    expect jars("export") == before.1
+
+    // A struck swap is a new one, so it can't come back behind a reading.
+    enter("strike-swap A 2 --at 2026-07-06T09:00")
+    expect jars("import history.csv").stderr.starts_with("jars: line 3: the jar in position 2 has")
+    enter("strike A 2 --at 2026-07-06T09:00")
+    expect jars("import history.csv") == imported("recorded", 1, 1, 7, 1)
+  })
+}
+
+fn expect_refused(file: Str, options: Str, expected: CommandResult) {
+  write_file("bad.csv", file)
+  before = log_contents()
+  expect jars("import {options} bad.csv") == expected
+  expect log_contents() == before
+}
+
+// The first two rows are new, and are of different strings.
+const good_start = """
+  string,position,time,event,micro_ohms
+  "UPS 2, left",1,2026-04-06T09:30+00:00,,415
+  A,3,2026-04-07T09:00+00:00,,3610
+  """
+
+table BadRow     | row: Str                           | exit_code: Int | reason: Str {
+  late_swap      | "A,1,2026-03-01T12:00+00:00,swap," | 1              | "the jar in position 1 has a reading at 2026-04-06T09:00+00:00. If that's of the new jar, strike it first"
+  early_swap     | "A,2,2026-07-01T12:00,swap,"       | 1              | "the jar in position 2 was installed at 2026-07-06T09:00+00:00, so a swap has to be later"
+  against_ledger | "A,1,2026-04-06T09:00,,3481"       | 1              | "position 1 already has a reading of 3480 at that time"
+  against_file   | "A,3,2026-04-07 09:00:30,,3611"    | 1              | "position 3 already has a reading of 3610 at that time"
+  no_string      | "A ,1,2026-08-01T09:00,,3500"      | 1              | "there's no string called A "
+  no_position    | "A,4,2026-08-01T09:00,,3500"       | 1              | "there's no position 4: the string ends at 3"
+  no_jar         | "A,1,2026-01-05T07:59,,3500"       | 1              | "position 1 had no jar yet at that time"
+  bad_position   | "A,0,2026-08-01T09:00,,3500"       | 2              | `"0" isn't a position from 1 to 65535`
+  bad_value      | "A,1,2026-08-01T09:00,,3.5"        | 2              | `"3.5" isn't a reading in whole micro-ohms, such as 3510`
+  open_quote     | `A,1,2026-08-01T09:00,,"35`        | 2              | "a quote isn't closed"
+}
+
+test "one bad row refuses the whole file, and the message gives its line" with scenarios {
+  with_history(() => {
+    bad = each(BadRow.all)
+    expect_refused("{good_start}\n{bad.row}\n", "", failure(bad.exit_code, "line 4: {bad.reason}"))
+  })
+}
+
+test "a file that can't be used exits with 2, even if the ledger would refuse an earlier row"
+    with scenarios {
+  with_history(() => {
+    expect_refused(
+      "position,milliohms\n1,3.51\n2,2.9105\n",
+      "--string A --at 2026-09-01T09:00+00:00",
+      failure(
+        2,
+        `line 3: "2.9105" isn't a reading in milliohms with up to three decimals, such as 3.51`,
+      ),
+    )
+    expect_refused(
+      good_start,
+      "--string A",
+      failure(2, "line 1: there's a string column, so no option can stand in for it"),
+    )
+    expect_refused(
+      tester_file,
+      "",
+      failure(2, "line 1: there's no string column, so give --string"),
+    )
+    expect_refused(
+      "position,milliohms\n1,\n",
+      "--string A --at 2026-09-01T09:00",
+      failure(2, "the file has no readings or swaps"),
+    )
+    expect jars("import missing.csv") == failure(2, `"missing.csv": no such file or folder`)
+
+    write_file("future.csv", "{good_start}\n{BadRow.no_jar.row}\nA,1,2920-01-01T09:00,,3500")
+    future = jars("import future.csv")
+    expect future.exit_code == 2
+    expect future.stderr.starts_with("jars: line 5: the time is in the future")
+  })
+}
+
+test "an import's options are checked as they are for a round" with scenarios {
+  with_history(() => {
+    write_file("plain.csv", "position,milliohms\n1,3.51\n")
+    for at in ["2026-09-01T09:3", "'2026-09-01 09:30'", "2026-09-01T09:30:00", "2920-01-01T09:00"] {
+      expect jars("import plain.csv --string A --at {at}") == jars("round A 1=3510 --at {at}")
+    }
+
+    expect jars("import plain.csv --string ' ' --at 2026-09-01T09:00").exit_code == 2
+    expect jars("import plain.csv --string A --at 2026-09-01T09:00")
+      == imported("recorded", 1, 0, 0, 0)
+    expect jars("round A 1=3510 --at 2026-09-01T09:00").stdout == "already recorded\n"
+    expect run_command("missing import history.csv")
+      == failure(3, "there's no ledger in that folder (add-string starts one)")
   })
 }

@@ -3,11 +3,58 @@ import zone { Zone }
 import ./battery_string { Outcome, Refusal }
 import ./entries
 import ./ledger { NameError, Reason }
+import ./sheet { Fault, Sheet }
 import ./storage
 import ./times
 
 pub fn outcome(outcomes: [Outcome]) -> Str {
   if outcomes.has(:recorded) { "recorded\n" } else { "already recorded\n" }
+}
+
+// `outcomes` has what became of each of the sheet's rows.
+pub fn counts(parsed: Sheet, outcomes: [Outcome]) -> Text {
+  require outcomes.size == parsed.rows.size
+
+  var readings = 0, swaps = 0, repeats = 0
+  for index, row in parsed.rows {
+    match (outcomes[index], row.event) {
+      (:recorded, :reading(_)) => readings += 1
+      (:recorded, :swap) => swaps += 1
+      (:already_recorded, _) => repeats += 1
+    }
+  }
+
+  "new readings: {readings}, new swaps: {swaps}, repeats: {repeats}, skipped: {parsed.skipped}\n"
+}
+
+pub fn sheet_problem(problem: sheet.Problem, local: Zone) -> Text {
+  match problem {
+    :at_line(line, fault) => "line {line}: {sheet_fault(fault, local)}"
+    :no_rows => "the file has no readings or swaps"
+  }
+}
+
+fn sheet_fault(fault: Fault, local: Zone) -> Text {
+  match fault {
+    :not_utf8 => "the text isn't UTF-8"
+    :not_csv(kind) => "{kind.message()}"
+    :missing_column(:string) => "there's no string column, so give --string"
+    :missing_column(:time) => "there's no time column, so give --at"
+    :missing_column(column) => "there's no {column.name} column"
+    :repeated_column(column) => "there's more than one {column.name} column"
+    :column_and_option(column) => "there's a {column.name} column, so no option can stand in for it"
+    :not_one_unit => "there has to be a micro_ohms column or a milliohms column, but not both"
+    :wrong_cell_count(found, expected) =>
+      "expected a cell for each of {expected} columns, but got {found}"
+    :bad_name => "a string's name can't be blank, or hold control characters"
+    :bad_position(cell) => "\"{cell}\" isn't a position from 1 to 65535"
+    :bad_time(cell, problem) => "\"{cell}\" {problem.message}"
+    :in_the_future(now) =>
+      "the time is in the future: this computer's clock says {times.format(now, local)}"
+    :bad_event(cell) => "\"{cell}\" isn't an event: write reading, swap or nothing"
+    :bad_reading(cell, unit) => "\"{cell}\" isn't a reading in {unit.example}"
+    :swap_with_value => "a swap can't have a value, so give the reading a row of its own"
+  }
 }
 
 pub fn entry_problem(problem: entries.Problem) -> Text {

@@ -156,8 +156,10 @@ fn read_event(kind: Str, value: Str, unit: Unit) -> Event? {
 
 fn read_position(cell: Str) -> PositionNumber? { PositionNumber.of(try cell.to_int()) }
 
+pub fn Sheet.changes(self) -> List<Change> { @rows.map(row => row.change()) }
+
 // Returns the change that typing the row as a `round` or a `swap` would make.
-pub fn Row.change(self) -> Change {
+fn Row.change(self) -> Change {
   action: Action = match @event {
     :swap => :swap(@position, @time)
     :reading(micro_ohms) => :round(@time, Map.of_pairs([(@position, micro_ohms)]), none)
