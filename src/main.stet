@@ -46,6 +46,7 @@ data When {
 data Import {
   string: Name?,  // the string of every row, if the file has no such column
   at: Text?,      // the time of every row, if the file has no such column
+  dry_run: Bool,  // check the file and list what it would flag, but save nothing
 }
 
 data NewLevels {
@@ -94,12 +95,19 @@ fn read_sheet(file: Path, options: Import, local: Zone) -> Sheet {
 // The ledger's refusal of one of a file's rows.
 data RefusedRow { line: Size, reason: ledger.Reason }
 
-fn import_sheet(folder: Path, parsed: Sheet) -> Text {
-  outcomes = storage.save(folder, parsed.changes()) catch ledger.Refused(refused) {
+fn import_sheet(folder: Path, parsed: Sheet, is_dry_run: Bool, local: Zone) -> Text {
+  {
+    if is_dry_run {
+      var trial = storage.load(folder)
+      outcomes = trial.apply_all(parsed.changes())
+      "not saved\n" + messages.counts(parsed, outcomes) + reports.flags(trial, none, local)
+    } else {
+      outcomes = storage.save(folder, parsed.changes())
+      messages.outcome(outcomes) + messages.counts(parsed, outcomes)
+    }
+  } catch ledger.Refused(refused) {
     fail RefusedRow { line: parsed.rows[refused.index].line, reason: refused.reason }
   }
-
-  messages.outcome(outcomes) + messages.counts(parsed, outcomes)
 }
 
 // Carries out the command, and returns what to print.
@@ -107,8 +115,10 @@ fn run(folder: Path, command: Command, local: Zone) -> Text {
   // A command saves once at most, so a crash can't leave half of it.
   claim storage.save.calls.size <= 1
 
-  // A report writes nothing, and any other command says truly what became of its change.
+  // A report or a dry run writes nothing, and any other command says truly what became of its
+  // change.
   spec is_report = command is :flags(_) | :show(_) | :history(_, _) | :export(_)
+    or command is :import(_, Import { dry_run: true, .. })
   claim if is_report { storage.save never called }
   claim if succeeds and not is_report {
     any storage.save(_, _) returned outcomes {
@@ -129,7 +139,8 @@ fn run(folder: Path, command: Command, local: Zone) -> Text {
     :strike(string, position, when) => record(folder, string, :strike(position, when.moment(local)))
     :strike_swap(string, position, when) =>
       record(folder, string, :strike_swap(position, when.moment(local)))
-    :import(file, options) => import_sheet(folder, read_sheet(file.path(), options, local))
+    :import(file, options) =>
+      import_sheet(folder, read_sheet(file.path(), options, local), options.dry_run, local)
     :set_levels(string, NewLevels { warning, failure }) =>
       record(folder, string, :set_levels(Levels { warning, failure }))
     :flags(only) => reports.flags(storage.load(folder), only, local)

@@ -913,6 +913,26 @@ test "a spreadsheet and a tester's file are imported, and can be exported" with 
   })
 }
 
+test "a dry run shows the counts and every string's flags, and writes nothing" with scenarios {
+  with_history(() => {
+    flags = """
+      string  position  measured                baseline  latest  drift  flag
+      A              3  2026-10-05T09:04+00:00     ~3600    5401   +500  failure
+      A              1  2026-10-05T09:03+00:00      3480    4350   +250  warning
+      4 jars: 1 failure, 1 warning, 2 ok, 0 not measured
+      """
+    dry_run = "import tester.csv --string A --dry-run"
+    before = log_contents()
+    expect_report(dry_run, "{imported("not saved", 3, 0, 0, 0).stdout}{flags}")
+    expect log_contents() == before
+
+    expect jars("import tester.csv --string A") == imported("recorded", 3, 0, 0, 0)
+    expect_report("flags", flags)
+    expect_report(dry_run, "{imported("not saved", 0, 0, 3, 0).stdout}{flags}")
+    expect run_command("missing {dry_run}") == run_command("missing flags")
+  })
+}
+
 test "importing a file again records nothing, but for what was struck since" with scenarios {
   with_history(() => {
     before = (log_contents(), jars("export"))
@@ -931,10 +951,12 @@ test "importing a file again records nothing, but for what was struck since" wit
   })
 }
 
+// A dry run makes the same checks.
 fn expect_refused(file: Str, options: Str, expected: CommandResult) {
   write_file("bad.csv", file)
   before = log_contents()
   expect jars("import {options} bad.csv") == expected
+  expect jars("import {options} bad.csv --dry-run") == expected
   expect log_contents() == before
 }
 
