@@ -1037,3 +1037,95 @@ test "an import's options are checked as they are for a round" with scenarios {
       == failure(3, "there's no ledger in that folder (add-string starts one)")
   })
 }
+
+// A row of a file, for one of two strings. It's a swap if it has no value.
+data Line { is_second: Bool, place: Place, month: Month, value: Value? }
+
+const drawn_names: List<Text> = ["A", `19" rack, left`]
+
+fn Line.name(self) -> Text { drawn_names[Int(@is_second)] }
+
+fn Line.row(self) -> Text {
+  name = if @is_second { `"19"" rack, left"` } else { "A" }
+  event = if @value is some(value) { ",{value}" } else { "swap," }
+  "{name},{@place},{start_of(@month)},{event}\n"
+}
+
+fn Line.type_into(self, folder: Str) -> CommandResult {
+  what = if @value is some(value) {
+    "round '{@name()}' {@place}={value}000"
+  } else {
+    "swap '{@name()}' {@place}"
+  }
+
+  run_command("{folder} {what} --at {start_of(@month)}")
+}
+
+fn start_drawn_ledger(folder: Str) {
+  for name in drawn_names {
+    expect run_command("{folder} add-string '{name}' 2 --at {start_of(1)}").exit_code == 0
+  }
+
+  expect run_command("{folder} set-levels A --warning 400 --failure 900").exit_code == 0
+}
+
+fn every_report(folder: Str) -> List<CommandResult> {
+  histories = drawn_names.flat_map(name => [1, 2].map(place => "history '{name}' {place}"))
+  (histories + ["flags", "show", "export"]).map(report => run_command("{folder} {report}"))
+}
+
+// The clocks go forward in March, among the drawn months.
+const berlin = "TZ=CET-1CEST,M3.5.0,M10.5.0/3"
+
+test "in any order, a file does what typing its rows in time order does, or else nothing" (
+  earlier: [Line; 2],
+  lines: [Line; 6],
+) with scenarios {
+  set_time_limit(120s)
+  scenarios.run(main, autostart: false, settings: [berlin], () => {
+    for folder in ["room", "twin"] {
+      start_drawn_ledger(folder)
+      for line in earlier { _ = line.type_into(folder) }
+    }
+
+    rows = lines.map(line => line.row())
+    write_file("rows.csv", "string,position,time,event,milliohms\n{rows.join("")}")
+    before = log_contents()
+    answer = jars("import rows.csv")
+
+    var readings = 0, swaps = 0
+    in_order = [0, 1, 2, 3, 4, 5].sorted_by(i => (lines[i].month, lines[i].value is not none))
+    for index in in_order {
+      typed = lines[index].type_into("twin")
+      if typed.exit_code != 0 {
+        expect answer == failure(1, "line {index + 2}: {typed.stderr.trim_prefix("jars: ").trim()}")
+        expect log_contents() == before
+        return
+      }
+
+      if typed.stdout != "recorded\n" { continue }
+      if lines[index].value is none { swaps += 1 } else { readings += 1 }
+    }
+
+    outcome = if readings + swaps > 0 { "recorded" } else { "already recorded" }
+    expect answer == imported(outcome, readings, swaps, 6 - readings - swaps, 0)
+    expect every_report("room") == every_report("twin")
+    expect jars("import rows.csv") == imported("already recorded", 0, 0, 6, 0)
+  })
+}
+
+test "an export gives the same reports in a ledger with only the same strings and levels" (
+  lines: [Line; 12],
+) with scenarios {
+  set_time_limit(120s)
+  scenarios.run(main, autostart: false, settings: [berlin], () => {
+    start_drawn_ledger("room")
+    for line in lines { _ = line.type_into("room") }
+
+    // The other ledger may be on a computer in another zone.
+    write_file("all.csv", jars("export").stdout)
+    start_drawn_ledger("twin")
+    expect run_command("TZ=JST-9 twin import all.csv").stdout.starts_with("recorded\n")
+    expect every_report("room") == every_report("twin")
+  })
+}

@@ -2,6 +2,7 @@
 // the swaps and the readings in flat lists, and works out from their times which belong together.
 import ./helpers { day }
 import ./ledger { Action, Change }
+import ./sheet
 
 type Place = Int where 1 <= it <= 2
 type Day = Int where 0 <= it <= 9  // The string is installed on day 1.
@@ -26,6 +27,10 @@ type Step =
   | strike(Place, Day)
   | strike_swap(Place, Day)
   | set_levels(Setting)
+  | import([Line?; 4])
+
+// A row of a file. It's a swap if it has no value.
+data Line { place: Place, on: Day, value: Value? }
 
 data Taken { place: Int, on: Int, micro_ohms: Int }
 data Model { swaps: List<(Int, Int)> = [], readings: List<Taken> = [], levels: Setting = :standard }
@@ -67,6 +72,28 @@ fn Model.step(edit self, step: Step) -> Bool {
       _ = @swaps.remove(index)
     }
     :set_levels(setting) => @levels = setting
+    :import(lines) => {
+      var after = self
+      for on in 0..=9 {
+        own = lines.filter_map(line => line).filter(line => line.on == on)
+        for line in own.filter(line => line.value is none) {
+          if not after.step(:swap(line.place, on)) { return false }
+        }
+
+        for line in own.filter(line => line.value is not none) {
+          round: Step = if line.place == 1 {
+            :round(on, line.value, none)
+          } else {
+            :round(on, none, line.value)
+          }
+
+          if not after.step(round) { return false }
+        }
+      }
+
+      if lines.all(line => line is none) { return false }
+      self = after
+    }
   }
 
   true
@@ -98,8 +125,29 @@ fn Model.history(self, place: Int) -> List<List<Text>> {
   })
 }
 
-fn Step.action(self) -> Action {
-  match self {
+// Returns the rows of an export, by position and then by day, without their last three cells.
+fn Model.export(self) -> List<Text> {
+  var rows = List<Text>()
+  for place in 1..=2 {
+    for on in 0..=9 {
+      if @swaps.has((place, on)) { rows.push("A,{place},{midnight(on)},swap,") }
+      for had in @readings.filter(had => had.place == place and had.on == on) {
+        rows.push("A,{place},{midnight(on)},reading,{had.micro_ohms}")
+      }
+    }
+  }
+
+  rows
+}
+
+fn midnight(on: Int) -> Text { "1970-01-{(on + 1).zero_pad(2)}T00:00+00:00" }
+
+fn changes_in(file: Str) -> List<Change> {
+  sheet.parse(file, sheet.Given {}, Zone.new_utc(), day(9)).changes()
+}
+
+fn Step.changes(self) -> List<Change> {
+  action: Action = match self {
     :round(on, first, second) => {
       readings = taken_in(on, first, second)
       :round(day(on), Map.of(readings, taken => (taken.place, taken.micro_ohms)), none)
@@ -109,7 +157,18 @@ fn Step.action(self) -> Action {
     :strike_swap(place, on) => :strike_swap(place, day(on))
     :set_levels(setting) =>
       :set_levels(Levels { warning: setting.warning, failure: setting.failure })
+    :import(lines) => {
+      rows = lines.map(line => if line is some(row) { row.text() } else { "" })
+      return changes_in("string,position,time,event,micro_ohms\n{rows.join("\n")}")
+    }
   }
+
+  [Change { string: "A", action }]
+}
+
+fn Line.text(self) -> Text {
+  event = if @value is some(value) { ",{value.micro_ohms}" } else { "swap," }
+  "A,{@place},{midnight(@on)},{event}"
 }
 
 // Returns the last three cells of each of a report's rows that has this text.
@@ -133,14 +192,16 @@ test "the reports agree with a plain model" (steps: List<Step>) {
   var ledger = Ledger(), model = Model {}
   _ = ledger.apply(Change { string: "A", action: :add_string(2, day(1)) })
   for step in steps {
-    outcome: battery_string.Outcome? = ledger.apply(Change {
-      string: "A",
-      action: step.action(),
-    }) catch _ {
-      none
+    // A command that's refused leaves nothing saved.
+    var trial = ledger
+    outcomes: List<battery_string.Outcome>? = trial.apply_all(step.changes()) catch _ { none }
+    had = model.swaps.size + model.readings.size
+    expect (outcomes is not none) == model.step(step)
+    made = outcomes else continue
+    ledger = trial
+    if step is :import(_) {
+      expect made.count(each => each is :recorded) == model.swaps.size + model.readings.size - had
     }
-
-    expect (outcome is not none) == model.step(step)
   }
 
   utc = Zone.new_utc()
@@ -164,4 +225,10 @@ test "the reports agree with a plain model" (steps: List<Step>) {
   flagged = flags(ledger, none, utc)
   expect row_places(flagged) == worst_first.map(((place, _)) => place)
   expect row_ends(flagged, "1970") == worst_first.map(((_, row)) => row)
+
+  exported = export(ledger, none, utc).lines()[1..].map(line => line.split(',').list())
+  expect exported.map(cells => cells[..5].join(",")) == model.export()
+  measured = exported.filter(cells => cells[3] == "reading")
+  expect measured.map(cells => "{cells[4]} {cells[6]} {cells[7]}")
+    == (model.history(1) + model.history(2)).flat_map(jar => jar.map(row => row.replace("+", "")))
 }
