@@ -1,5 +1,6 @@
 // These tests run the real main on a simulated machine.
 import bytes
+import random
 import server/scenarios {
   CommandResult, check_all_or_nothing, check_concurrent, move_clock, read_file, read_file_bytes,
   remove_file, run_command, write_file,
@@ -1074,14 +1075,32 @@ fn every_report(folder: Str) -> List<CommandResult> {
   (histories + ["flags", "show", "export"]).map(report => run_command("{folder} {report}"))
 }
 
+// Returns a history of both strings that breaks no rule, in time order for each position.
+fn lines_of(visits: [[Visit; 5]; 2]) -> List<Line> {
+  var lines = List<Line>()
+  for index, own in visits {
+    for at, visit in own {
+      swap = Line { is_second: index == 1, place: index + 1, month: at + 2, value: none }
+      if visit.is_swapped { lines.push(swap) }
+      if visit.value is some(value) { lines.push(Line { ..swap, value }) }
+    }
+  }
+
+  lines
+}
+
 // The clocks go forward in March, among the drawn months.
 const berlin = "TZ=CET-1CEST,M3.5.0,M10.5.0/3"
 
 test "in any order, a file does what typing its rows in time order does, or else nothing" (
   earlier: [Line; 2],
-  lines: [Line; 6],
+  visits: [[Visit; 5]; 2],
+  strays: [Line; 2],
+  seed: u32,
 ) with scenarios {
   set_time_limit(120s)
+  var lines = lines_of(visits) + strays, rng = random.new(seed)
+  rng.shuffle(edit lines)
   scenarios.run(main, autostart: false, settings: [berlin], () => {
     for folder in ["room", "twin"] {
       start_drawn_ledger(folder)
@@ -1094,7 +1113,9 @@ test "in any order, a file does what typing its rows in time order does, or else
     answer = jars("import rows.csv")
 
     var readings = 0, swaps = 0
-    in_order = [0, 1, 2, 3, 4, 5].sorted_by(i => (lines[i].month, lines[i].value is not none))
+    in_order = List
+      .filled_by(lines.size, i => i)
+      .sorted_by(i => (lines[i].month, lines[i].value is not none))
     for index in in_order {
       typed = lines[index].type_into("twin")
       if typed.exit_code != 0 {
@@ -1108,24 +1129,92 @@ test "in any order, a file does what typing its rows in time order does, or else
     }
 
     outcome = if readings + swaps > 0 { "recorded" } else { "already recorded" }
-    expect answer == imported(outcome, readings, swaps, 6 - readings - swaps, 0)
+    expect answer == imported(outcome, readings, swaps, lines.size - readings - swaps, 0)
     expect every_report("room") == every_report("twin")
-    expect jars("import rows.csv") == imported("already recorded", 0, 0, 6, 0)
+    expect jars("import rows.csv") == imported("already recorded", 0, 0, lines.size, 0)
   })
 }
 
 test "an export gives the same reports in a ledger with only the same strings and levels" (
-  lines: [Line; 12],
+  first: Line,
+  visits: [[Visit; 5]; 2],
 ) with scenarios {
   set_time_limit(120s)
   scenarios.run(main, autostart: false, settings: [berlin], () => {
     start_drawn_ledger("room")
-    for line in lines { _ = line.type_into("room") }
+    for line in [first] + lines_of(visits) { _ = line.type_into("room") }
 
     // The other ledger may be on a computer in another zone.
     write_file("all.csv", jars("export").stdout)
     start_drawn_ledger("twin")
     expect run_command("TZ=JST-9 twin import all.csv").stdout.starts_with("recorded\n")
     expect every_report("room") == every_report("twin")
+  })
+}
+
+const import_rows = "room import rows.csv"
+
+// Gives `import_rows` a file with a swap and readings, in two strings. If it's long, its record
+// takes several blocks of the disk, and sets off a checkpoint.
+fn prepare_import(is_long: Bool) {
+  enter("round A --at 2020-02-01T09:00 3000 6000 4000")
+  enter("add-string B 200 --at 2020-01-01T08:00")
+  var file = """
+    string,position,time,event,micro_ohms
+    A,3,2020-07-01T09:00,,2000
+    A,3,2020-06-15T10:00,swap,
+    A,3,2020-03-01T09:00,,6400
+
+    """
+  for position in 1..=if is_long { 200 } else { 1 } {
+    file.add("B,{position},2020-03-01T09:00,,3000\n")
+  }
+
+  write_file("rows.csv", file)
+}
+
+test "a long import is in the checkpoint that it sets off, and a short one is in the log"
+    with scenarios {
+  with_ledger(() => {
+    is_long = each(false, true)
+    prepare_import(is_long)
+    readings = if is_long { 202 } else { 3 }
+    expect run_command(import_rows) == imported("recorded", readings, 1, 0, 0)
+    expect has_checkpoint() == is_long
+    expect run_command(import_rows) == imported("already recorded", 0, 0, readings + 1, 0)
+  })
+}
+
+test "whatever fails, an import is recorded whole or not at all" with scenarios {
+  set_time_limit(120s)
+  with_ledger(() => {
+    prepare_import(false)
+    check_all_or_nothing(import_rows, reads: ["room export"])
+  })
+}
+
+test "whatever fails, an import that sets off a checkpoint is recorded whole or not at all"
+    with scenarios {
+  set_time_limit(120s)
+  with_ledger(() => {
+    prepare_import(true)
+    check_all_or_nothing(import_rows, reads: ["room export"], ignored_files: log_files)
+  })
+}
+
+test "an import and another command at once act as if one ran after the other" with scenarios {
+  set_time_limit(120s)
+  with_ledger(() => {
+    prepare_import(false)
+
+    // The swap and the round each clash with the file, so whichever comes second is refused.
+    second = each(
+      import_rows,
+      "{import_rows} --dry-run",
+      Write.swap.arguments,
+      Write.round.arguments,
+      "room export",
+    )
+    check_concurrent(import_rows, second, reads: ["room export"])
   })
 }

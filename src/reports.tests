@@ -27,10 +27,10 @@ type Step =
   | strike(Place, Day)
   | strike_swap(Place, Day)
   | set_levels(Setting)
-  | import([Line?; 4])
+  | import([Visit; 3])
 
-// A row of a file. It's a swap if it has no value.
-data Line { place: Place, on: Day, value: Value? }
+// What a file says of one position on one day, in up to two rows.
+data Visit { place: Place, on: Day, value: Value?, is_swapped: Bool }
 
 data Taken { place: Int, on: Int, micro_ohms: Int }
 data Model { swaps: List<(Int, Int)> = [], readings: List<Taken> = [], levels: Setting = :standard }
@@ -72,26 +72,22 @@ fn Model.step(edit self, step: Step) -> Bool {
       _ = @swaps.remove(index)
     }
     :set_levels(setting) => @levels = setting
-    :import(lines) => {
+    :import(visits) => {
+      if visits.all(visit => visit.value is none and not visit.is_swapped) { return false }
+
       var after = self
       for on in 0..=9 {
-        own = lines.filter_map(line => line).filter(line => line.on == on)
-        for line in own.filter(line => line.value is none) {
-          if not after.step(:swap(line.place, on)) { return false }
+        own = visits.filter(visit => visit.on == on)
+        for visit in own {
+          if visit.is_swapped and not after.step(:swap(visit.place, on)) { return false }
         }
 
-        for line in own.filter(line => line.value is not none) {
-          round: Step = if line.place == 1 {
-            :round(on, line.value, none)
-          } else {
-            :round(on, none, line.value)
-          }
-
+        for Visit { place, value, .. } in own {
+          round: Step = if place == 1 { :round(on, value, none) } else { :round(on, none, value) }
           if not after.step(round) { return false }
         }
       }
 
-      if lines.all(line => line is none) { return false }
       self = after
     }
   }
@@ -157,18 +153,20 @@ fn Step.changes(self) -> List<Change> {
     :strike_swap(place, on) => :strike_swap(place, day(on))
     :set_levels(setting) =>
       :set_levels(Levels { warning: setting.warning, failure: setting.failure })
-    :import(lines) => {
-      rows = lines.map(line => if line is some(row) { row.text() } else { "" })
-      return changes_in("string,position,time,event,micro_ohms\n{rows.join("\n")}")
+    :import(visits) => {
+      rows = visits.map(visit => visit.rows())
+      return changes_in("string,position,time,event,micro_ohms\n{rows.join("")}")
     }
   }
 
   [Change { string: "A", action }]
 }
 
-fn Line.text(self) -> Text {
-  event = if @value is some(value) { ",{value.micro_ohms}" } else { "swap," }
-  "A,{@place},{midnight(@on)},{event}"
+// The reading is written first, though it takes effect second.
+fn Visit.rows(self) -> Text {
+  start = "A,{@place},{midnight(@on)}"
+  reading = "{start},,{if @value is some(value) { "{value.micro_ohms}" } else { "" }}\n"
+  if @is_swapped { "{reading}{start},swap,\n" } else { reading }
 }
 
 // Returns the last three cells of each of a report's rows that has this text.
