@@ -1,4 +1,6 @@
 // Every string of a plant room, and the changes that can be made to them.
+part ledger_entries
+
 import bytes { Bytes }
 import ./battery_string { BatteryString, Outcome, PositionNumber, Refusal, Round }
 import ./drift { Levels }
@@ -105,8 +107,31 @@ pub fn Ledger.apply(edit self, change: Change) -> Outcome {
 // Makes the changes in order, and returns the outcome of each. If one is refused, those before it
 // stay made, so the caller has to drop the ledger.
 pub fn Ledger.apply_all(edit self, changes: [Change]) -> List<Outcome> {
+  // Each change is applied once, in its turn, and the answers are those of `apply`.
+  claim before Ledger.apply(_, change) { changes.get(Ledger.apply.calls.size) == change }
+  claim if succeeds {
+    result.size == changes.size and Ledger.apply.calls.size == changes.size
+  }
+
+  claim if succeeds { result.has(:recorded) == (Ledger.apply returned :recorded) }
+  claim fails == (Ledger.apply failed _)
+
+  // Rounds and swaps add all that they enter and nothing else, and lose nothing.
+  claim if succeeds and are_entries(changes) { @has_gained(old self, changes, changes.size) }
+  claim if succeeds and are_entries(changes) { @holds(changes, changes.size) }
+  claim if (old self).holds(changes, changes.size) { succeeds and not result.has(:recorded) }
+
   var outcomes = List<Outcome>()
   for index, change in changes {
+    invariant outcomes.size == index and Ledger.apply.calls.size == index
+    invariant outcomes.has(:recorded) == (Ledger.apply returned :recorded)
+    invariant outcomes.has(:recorded) or identical(self, old self)
+    invariant if (old self).holds(changes, changes.size) { not outcomes.has(:recorded) }
+    invariant if are_entries(changes) {
+      @has_gained(old self, changes, index) and @holds(changes, index)
+    }
+
+    spec previous = self
     outcome = @apply(change) catch failure {
       reason: Reason = match failure {
         NameError(error) => :name(error)
@@ -114,6 +139,13 @@ pub fn Ledger.apply_all(edit self, changes: [Change]) -> List<Outcome> {
       }
 
       fail Refused { index, reason }
+    }
+
+    prove if are_entries(changes) {
+      @has_gained(old self, changes, index + 1) and @holds(changes, index + 1)
+    } by {
+      next_is_gained(old self, previous, self, changes, index)
+      next_is_held(previous, self, changes, index)
     }
 
     outcomes.push(outcome)

@@ -3,6 +3,7 @@ import csv
 import zone { Zone }
 import ./battery_string { PositionNumber }
 import ./drift { MicroOhms }
+import ./jar { Reading }
 import ./ledger { Action, Change, Name }
 import ./times
 import ./units { Unit }
@@ -39,6 +40,8 @@ pub type Fault =
 
 // Reads and checks the whole file. None of this depends on what a ledger holds.
 pub fn parse(file: [u8], given: Given, local: Zone, now: Moment) -> Sheet {
+  claim if succeeds { is_in_time_order(result.rows) }
+
   text = file.utf8() else fail Problem.at_line(first_line_not_utf8(file), :not_utf8)
 
   // `csv.named_reader` would refuse a repeated name even in columns that are ignored.
@@ -73,8 +76,20 @@ fn advance(edit reader: csv.Reader) -> Bool {
 
 // A minute's swaps come before its readings. Other ties stay in the file's order.
 fn in_time_order(take rows: List<Row>) -> List<Row> {
+  claim is_in_time_order(result) and is_permutation(result, old rows)
+
   rows.sort_by(row => (row.time, row.event is :reading(_)))
   rows
+}
+
+spec fn is_in_time_order(rows: [Row]) -> Bool {
+  every later in 0..rows.size {
+    every earlier in 0..later {
+      rows[earlier].time < rows[later].time
+        or (rows[earlier].time == rows[later].time
+          and (rows[earlier].event is :swap or rows[later].event is not :swap))
+    }
+  }
 }
 
 // Where each row has its cells, counting from 0.
@@ -156,7 +171,28 @@ fn read_event(kind: Str, value: Str, unit: Unit) -> Event? {
 
 fn read_position(cell: Str) -> PositionNumber? { PositionNumber.of(try cell.to_int()) }
 
-pub fn Sheet.changes(self) -> List<Change> { @rows.map(row => row.change()) }
+pub fn Sheet.changes(self) -> List<Change> {
+  claim result.size == @rows.size and ledger.are_entries(result)
+  claim every i, row in @rows { row.is_entered_by(result[i]) }
+
+  @rows.map(row => row.change())
+}
+
+// True if the change enters the row's own swap or reading, and nothing else.
+spec fn Row.is_entered_by(self, change: Change) -> Bool {
+  every name: Name {
+    every number: PositionNumber {
+      is_here = name == @string and number == @position
+      (every time: Moment {
+        change.enters_swap(name, number, time) == (is_here and time == @time and @event is :swap)
+      })
+        and every reading: Reading {
+          change.enters_reading(name, number, reading)
+            == (is_here and reading.taken_at == @time and @event == :reading(reading.micro_ohms))
+        }
+    }
+  }
+}
 
 // Returns the change that typing the row as a `round` or a `swap` would make.
 fn Row.change(self) -> Change {

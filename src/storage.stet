@@ -45,7 +45,8 @@ pub fn save(folder: Path, changes: List<Change>) -> List<Outcome> {
   // The changes are a single record, which is only written once the ledger has accepted them all.
   claim wal.BlockingLog.append.calls.size <= 1
   claim before wal.BlockingLog.append(_, record) {
-    last Ledger.apply_all(_, changes) returned outcomes
+    last Ledger.apply_all(_, applied) returned outcomes
+      and identical(applied, changes)
       and outcomes.has(:recorded)
       and record == encode(changes)
   }

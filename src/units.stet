@@ -14,18 +14,28 @@ pub fn Unit.read(self, cell: Str) -> MicroOhms? {
   }
 }
 
-type Milliohms = Decimal(3)
-
+// `Decimal.read` would also take a sign, an exponent, a bare point and a fourth decimal of 0.
 fn from_milliohms(cell: Str) -> MicroOhms? {
-  // `Milliohms.read` would also take a sign, an exponent, a bare point and a fourth decimal of 0.
-  (whole, fraction) = cell.cut('.')
-  if not is_digits(whole) { return none }
-  if fraction is some(decimals) and not (is_digits(decimals) and decimals.size <= 3) { return none }
+  claim if result is some(micro_ohms) { is_in_thousandths(cell, micro_ohms) }
 
-  milliohms = try Milliohms.read(cell)
-  MicroOhms.of(milliohms.units)
+  (whole, fraction) = cell.cut('.')
+  from_whole = try (try whole.parse_digits(10)).checked_mul(1000)
+  decimals = fraction else return MicroOhms.of(from_whole)
+  if decimals.size > 3 { return none }
+
+  from_decimals = (try decimals.parse_digits(10)) * 10.pow(3 - decimals.size)
+  MicroOhms.of(try from_whole.checked_add(from_decimals))
 }
 
-fn is_digits(text: Str) -> Bool {
-  not text.is_empty() and text.bytes.all(byte => byte.is_digit())
+spec fn is_in_thousandths(cell: Str, count: Int) -> Bool {
+  point = cell.find('.') else return count == 1000 * value_of_digits(cell, 10)
+  decimals = cell[point + 1..]
+  scale = match decimals.size {
+    1 => 100
+    2 => 10
+    else => 1
+  }
+
+  1 <= decimals.size <= 3
+    and count == 1000 * value_of_digits(cell[..point], 10) + scale * value_of_digits(decimals, 10)
 }
