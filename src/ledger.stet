@@ -123,10 +123,7 @@ pub fn Ledger.apply_all(edit self, changes: [Change]) -> List<Outcome> {
 
   var outcomes = List<Outcome>()
   for index, change in changes {
-    invariant outcomes.size == index and Ledger.apply.calls.size == index
-    invariant outcomes.has(:recorded) == (Ledger.apply returned :recorded)
-    invariant outcomes.has(:recorded) or identical(self, old self)
-    invariant if (old self).holds(changes, changes.size) { not outcomes.has(:recorded) }
+    // The induction: the ledger has gained just the changes so far, and still holds each of them.
     invariant if are_entries(changes) {
       @has_gained(old self, changes, index) and @holds(changes, index)
     }

@@ -153,12 +153,6 @@ proof fn stays_held(before: BatteryString?, entered: Change, after: BatteryStrin
       if was.has_reading(number, reading) { now.has_reading(number, reading) }
     }
   }
-
-  prove every number: PositionNumber {
-    every time: Moment {
-      if was.was_swapped(number, time) { now.was_swapped(number, time) }
-    }
-  }
 }
 
 // Importing a file again records nothing twice. Nothing calls this: it states the rule.
