@@ -71,8 +71,8 @@
   refused. A time's seconds go from 00 to 59.
 - A file with a header and no rows is refused like one whose rows are all skipped. That includes the
   export of a ledger with no readings or swaps.
-- A file is checked in full before the ledger is opened, and its first bad line is reported. Of the rows
-  that the ledger refuses, the earliest in time is, and of two that disagree, the later in the file.
-  A row that runs over several lines goes by its first.
+- A file is checked in full before the ledger is opened: first that it's UTF-8, and then line by line.
+  Of the rows that the ledger refuses, the earliest in time is reported, and of two that disagree, the
+  later in the file. A row that runs over several lines goes by its first.
 - A dry run prints "not saved" even if nothing is new, and the flags of every string, even with
   `--string`. It needs both of the ledger's files, as a report does.

@@ -52,6 +52,51 @@ failure. So compare the copy's files with the originals before you rely on it.
 The exit code is 1 if the ledger refuses the command, 2 for a bad argument, and 3 if the ledger can't
 be read or written. NOTES.md has the finer rules.
 
+## Importing and exporting
+`import` enters a comma-separated file in UTF-8. Say that a tester wrote this, as tester.csv:
+
+    Position,Volts,Milliohms,Time
+    1,13.52,3.55,2026-12-07 09:03:27
+    3,13.11,4.3,2026-12-07 09:04:31
+
+It has no column for the string, so name that. Try it first with `--dry-run`, which saves nothing, and
+also prints what `flags` would afterwards:
+
+    jars room import tester.csv --string A --dry-run
+    jars room import tester.csv --string A
+
+The second of those prints:
+
+    recorded
+    new readings: 2, new swaps: 0, repeats: 0, skipped: 0
+
+The first line of a file names its columns, in any order and letter case. Others are ignored.
+
+| Column | What it holds |
+|-|-|
+| `string` | A string that exists already. If there's no such column, give `--string NAME`. |
+| `position` | The position's number. |
+| `time` | A time as for `--at`, which may have a space for the T, and seconds, which are dropped. If there's no such column, give `--at TIME`. |
+| `micro_ohms` or `milliohms` | The reading. Milliohms have up to three decimals. A reading with no value is skipped, and a swap can't have one. |
+| `event`, if you need it | `swap`, or else `reading` or nothing. |
+
+Cells aren't trimmed. The rows may come in any order. They take effect by time, with a minute's swaps
+before its readings, under the rules of `round` and `swap`. So a new swap is refused if the ledger
+already has a later reading there: import the oldest file first. One bad row refuses the whole file,
+and the message gives its line. The exit code is 2 if the file is at fault, and 1 if the ledger refuses
+a row, as when two rows disagree.
+
+**Importing an old file again brings back whatever was struck since.** Rows that the ledger still holds
+are only repeats, but a struck one is new again. If it no longer fits, as when its reading was replaced
+by another, the file is refused. So mend the file too, or check the counts of a dry run first.
+
+    jars room export > all.csv     # every reading and swap, with each reading's baseline, drift and flag
+    jars room export A > a.csv     # just one string's
+
+An export doesn't list the strings or their levels. To rebuild a ledger from one, enter those first.
+Names are written as they are, so a spreadsheet may take one that begins with `=` for a formula. A build
+from before `import` may refuse to open a ledger once it's been used there.
+
 ## Mending a swap
 `strike-swap` makes one jar of the two that a swap retired and installed, with every reading of both.
 Its baseline is the lowest of its first three readings, as for any jar, so flags may rise or fall. Any
@@ -96,6 +141,14 @@ swaps and readings, so take those back first, and enter them again afterwards:
 - Each value that's typed in a round is given to the position that it was typed for. That a
   well-formed round is never rejected as a bad argument is only tested.
 
+**Imports.** These start from a file's rows, once they've been read.
+- The rows are put in time order, with a minute's swaps first. Each is then made as a round or a swap,
+  by `Ledger.apply`, and the import is refused just when one of them is.
+- Afterwards each position has the readings and swaps that it had, and those of the rows, and no others,
+  whatever their order. The strings and their levels stay. Importing the same rows again is accepted,
+  and records nothing.
+- A value in milliohms that's accepted is converted exactly. Which are accepted is only tested.
+
 **Drift and flags.**
 - A jar's baseline is the lowest of its own first three readings, or the lowest so far while it has
   fewer. Its drift is the exact number of whole permille from that.
@@ -109,21 +162,26 @@ swaps and readings, so take those back first, and enter them again afterwards:
   the string and position that each row names. Writing out its other cells is only tested.
 
 **Saving.** These stop at the calls of the write-ahead log.
-- A command saves at most one change, as one record, which reads back as it was written. It's only
-  reported as newly recorded once the log has taken it. Nothing else is written but a checkpoint, the
-  folder and the log's own upkeep, and a report writes nothing.
+- A command saves at most one record, which reads back as it was written. An import's has all of its
+  rows, and is only written once every one has been accepted. A command is only reported as newly
+  recorded once the log has taken it. Nothing else is written but a checkpoint, the folder and the log's
+  own upkeep, and a report, an export or a dry run writes nothing.
 - Applying a checkpoint's changes to an empty ledger refuses none, and rebuilds every string with the
   same levels, and every position with the same jars and readings. The loops that hand those changes
   to the log, and take them back, are only tested.
 
 ## What's only tested
 - Recovery. A simulation tries a kill, a power cut and a failing disk at the file operations of every
-  kind of change, and of a checkpoint that's set off by a round, a swap or a `strike-swap`. Commands are
-  also run at the same time, during a checkpoint too, and on a log that's damaged or has lost a file.
+  kind of change, and of a checkpoint that's set off by a round, a swap, a `strike-swap` or an import.
+  Commands are also run at the same time, during a checkpoint too, and on a log that's damaged or has
+  lost a file.
 - Reading the other arguments and times, and passing them to the proved rules. That includes refusing
   a time that's in the future or lacks a digit, and a new name with white space at an end.
+- Reading a file's rows and passing them to the proved rules, the line in a message, the counts, and
+  what a dry run prints. On drawn files, an import is compared with typing its rows in time order.
+- That an export gives the same reports in another ledger, and that ten years of 1,000 jars go through.
 - That a ledger from before `strike-swap` opens, and gives the same reports.
-- What `show` and `history` list, which is compared with a plain model, and the reports' totals.
+- What `show`, `history` and `export` list, which is compared with a plain model, and the reports' totals.
 
 ## What's checked at run time
 Each saved change is checked again by the same rules whenever the ledger is loaded. A damaged log is
