@@ -5,6 +5,9 @@
    the time of a jar that it didn't measure empty, and a spreadsheet writes an empty row as `,,,`.
 2. Should `export` guard a name that begins with `=`, `+`, `-` or `@`, which a spreadsheet may run as a
    formula? It doesn't, since the name then wouldn't import again.
+3. Does rule 14 have to hold for dates when the computer's zone was offset by part of a minute, as
+   Liberia's was until 1972? Reports drop those seconds, and an export's times are as in reports, so
+   such a time can come back a minute off.
 
 ## Rules that must always hold
 1. A reading only ever belongs to the jar that was in its position when it was taken.
