@@ -1,13 +1,9 @@
 # Notes
 
 ## Open questions about the spec
-1. Should `import` check the other cells of a row that it skips? It doesn't, since a tester may leave
-   the time of a jar that it didn't measure empty, and a spreadsheet writes an empty row as `,,,`.
-2. Should `export` guard a name that begins with `=`, `+`, `-` or `@`, which a spreadsheet may run as a
-   formula? It doesn't, since the name then wouldn't import again.
-3. Does rule 14 have to hold for dates when the computer's zone was offset by part of a minute, as
-   Liberia's was until 1972? Reports drop those seconds, and an export's times are as in reports, so
-   such a time can come back a minute off.
+1. Should `move-round` take a round past a swap? The ticket doesn't say. It does, and by rule 1 each
+   reading goes to the jar that was in its position at `--to`. So a mistyped `--to` can hand a failing
+   reading to a retired jar, which `flags` doesn't list.
 
 ## Rules that must always hold
 1. A reading only ever belongs to the jar that was in its position when it was taken.
@@ -30,15 +26,21 @@
     battery, the ledger holds all of the file or is as it was. Running it again records nothing twice.
 13. Whatever the order of a file's rows, the reports after its import are those that typing the rows
     in time order would give, with a minute's swaps before its readings.
-14. Importing an export into a ledger that has only the same strings and levels gives the same reports.
+14. Importing an export into a ledger that has only the same strings and levels gives the same reports,
+    except for dates when the computer's zone was offset by part of a minute.
 15. A dry run writes nothing.
+16. A move leaves each moved value at its own position, at the new time, and none at the old time. No
+    other reading's time or value changes.
+17. After a refusal, a crash or a flat battery, the whole round is at its old time or the whole round
+    is at its new one.
 
 ## Other rules
 - Times are to the minute, in the computer's zone unless they have an offset. A local time that the
   clocks skipped or showed twice is refused, and so is a date with no time of day.
 - A time's year needs four digits, and its month, day, hour and minute exactly two each. A space isn't
   a digit. An offset is written as `Z`, `+01`, `+0100` or `+01:00`.
-- A new string, a round or a swap that's later than the computer's clock is refused.
+- A new string, a round, a swap or a move's `--to` that's later than the computer's clock is refused.
+  A move's `--from` may be later, as a strike's time may.
 - A reading taken in the very minute of a swap is the new jar's.
 - Rounds may be entered in any order. A jar's first and latest readings go by when they were taken.
   Reports never depend on the order of entry, so a reading that's entered late may lower a flag. Rules
@@ -48,11 +50,14 @@
   strike them, record the swap, and enter them again.
 - `strike-swap` is refused unless the position has a swap in that minute, and the string's installation
   isn't one. A struck swap leaves no trace in the reports, and may be entered again like any other.
+- A move to before the string's installation is refused, as a round at that time is. If several
+  positions stand in a move's way, the message names the lowest.
+- A move's `--from` and `--to` are the same minute if they're the same moment, whatever their offsets.
 - A string can't be undone.
 - A position has at most one reading at a time. The same value again is a repeat, and another value
   is refused, along with the rest of its round.
-- A repeated change prints "already recorded" and exits with 0. A repeated `strike` or `strike-swap`
-  is refused, since it can't be told from one with a mistyped time.
+- A repeated change prints "already recorded" and exits with 0. A repeated `strike`, `strike-swap` or
+  `move-round` is refused, since it can't be told from one with a mistyped time.
 - A round that's entered in order is refused unless it has exactly one entry for each position.
 - Drift is rounded toward zero. A drift that equals a level counts as past it.
 - A fall in resistance is shown, as a negative drift, but isn't flagged.
@@ -72,6 +77,7 @@
   be in lower case.
 - Milliohms are digits, with one to three more after a point. So `.5`, `3.`, `3.5100` and `1e3` are
   refused. A time's seconds go from 00 to 59.
+- A skipped row's other cells aren't checked, so `,,,` or a row with no time and no value is just skipped.
 - A file with a header and no rows is refused like one whose rows are all skipped. That includes the
   export of a ledger with no readings or swaps.
 - A file is checked in full before the ledger is opened: first that it's UTF-8, and then line by line.
