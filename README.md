@@ -97,6 +97,10 @@ An export doesn't list the strings or their levels. To rebuild a ledger from one
 Names are written as they are, so a spreadsheet may take one that begins with `=` for a formula. A build
 from before `import` may refuse to open a ledger once it's been used there.
 
+**An export may not read back exactly for dates when the computer's zone was offset by part of a minute,**
+as Liberia's was until 1972. The offset is written without its seconds, so such a time can come back as
+much as a minute off.
+
 ## Mending a swap
 `strike-swap` makes one jar of the two that a swap retired and installed, with every reading of both.
 Its baseline is the lowest of its first three readings, as for any jar, so flags may rise or fall. Any
