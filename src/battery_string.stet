@@ -11,6 +11,9 @@ pub data Position { jar_in_service: Id<Jar> }
 // A round's readings. It may leave positions out.
 pub type Round = Map<PositionNumber, MicroOhms>
 
+// The time that a round was entered under, and the time that it was really taken.
+pub data Move { from: Moment, to: Moment } where from != to
+
 // Whether a change was made, or had been made before. Repeating a change is harmless.
 pub type Outcome = recorded | already_recorded
 
@@ -23,6 +26,7 @@ pub type Refusal =
   | swap_too_early(number: PositionNumber, installed_at: Moment)
   | swap_before_reading(number: PositionNumber, taken_at: Moment)
   | no_such_swap(number: PositionNumber)
+  | no_such_round
 
 // Positions are never removed, and a jar only is when the swap that retired it is struck.
 pub type BatteryString {
@@ -394,6 +398,33 @@ pub spec fn BatteryString.is_strike_of(
       }
     }
   }
+}
+
+// Returns every reading that the string has at this time, in the order of their positions.
+fn BatteryString.round_at(self, time: Moment) -> Round {
+  var round = Round()
+  if time < @installed_at { return round }
+
+  for index in 0..@size() {
+    number = index + 1
+    if @jars.at(@jar_at(number, time)).reading_at(time) is some(reading) {
+      round[number] = reading.micro_ohms
+    }
+  }
+
+  round
+}
+
+// Corrects the time of a round, and returns how many readings it has. Each goes to the jar that was
+// in its position at the new time, which is another if there's a swap between the two.
+pub fn BatteryString.move_round(edit self, move: Move) -> Size {
+  round = @round_at(move.from)
+  if round.is_empty() { fail Refusal.no_such_round }
+
+  // Only this can be refused, so it comes before anything is struck.
+  _ = @record_round(move.to, round)
+  for number, _ in round { @strike(number, move.from) }
+  round.size
 }
 
 // Retires the position's jar, and installs a new one at the same moment.

@@ -102,3 +102,67 @@ test "a struck swap can be entered again, under the usual rules" {
   string.strike_swap(1, day(3))
   expect string.swap(1, day(3)) fails :swap_before_reading(1, _)
 }
+
+// Returns the day and the micro-ohms of each reading that the position has.
+fn BatteryString.dated(self, number: PositionNumber) -> List<(Int, Int)> {
+  @jars_of(@position(number)).flat_map(id => @jars.at(id).readings.map(reading => {
+    ((reading.taken_at - day(0)).seconds() / 86_400, Int(reading.micro_ohms))
+  }))
+}
+
+fn BatteryString.move(edit self, from: Int, to: Int) -> Size {
+  @move_round(Move { from: day(from), to: day(to) })
+}
+
+test "a round can be moved either way past others, however it was entered" {
+  var string = BatteryString(3, day(1))
+  for on in [2, 6] { _ = string.enter(on, [(1, on), (2, on)]) }
+  _ = string.enter(4, [(3, 3300)])
+  _ = string.enter(4, [(1, 3100)])
+
+  to = each(1, 3, 5, 7)
+  expect string.move(4, to) == 2
+  expect string.dated(1) == [(2, 2), (6, 6), (to, 3100)].sorted()
+  expect string.dated(2) == [(2, 2), (6, 6)]
+  expect string.dated(3) == [(to, 3300)]
+}
+
+test "a move needs a reading in that very minute" {
+  var string = BatteryString(1, day(1))
+  _ = string.enter(2, [(1, 3100)])
+  from = each(day(0), day(1), day(2) - 1m, day(2) + 1m)
+  expect string.move_round(Move { from, to: day(3) }) fails :no_such_round
+  expect string.dated(1) == [(2, 3100)]
+}
+
+test "a moved reading becomes one with its like, and still counts" {
+  var string = BatteryString(3, day(1))
+  _ = string.enter(2, [(1, 3100), (3, 3300)])
+  _ = string.enter(3, [(1, 3100), (2, 3200)])
+  _ = string.enter(4, [(1, 3100)])
+  expect string.move(3, 2) == 2
+  expect string.move(4, 2) == 1
+  expect [1, 2, 3].map(number => string.dated(number)) == [[(2, 3100)], [(2, 3200)], [(2, 3300)]]
+}
+
+test "a move that one position can't take is refused whole, and names the lowest" {
+  var string = BatteryString(3, day(1))
+  _ = string.enter(2, [(3, 3301), (2, 3201)])
+  _ = string.enter(3, [(3, 3300), (2, 3200), (1, 3100)])
+  expect string.move(3, 2) fails :different_reading(2, 3201)
+  expect string.move(3, 0) fails :before_first_jar(1)
+  expect [1, 2, 3].map(number => string.dated(number))
+    == [[(3, 3100)], [(2, 3201), (3, 3200)], [(2, 3301), (3, 3300)]]
+}
+
+test "a reading that's moved past a swap goes to the jar that was there at its new time" {
+  var string = BatteryString(2, day(1))
+  for on in [3, 5] { _ = string.swap(1, day(on)) }
+  _ = string.enter(4, [(1, 3100), (2, 3200)])
+
+  (to, expected): (Int, List<List<MicroOhms>>) =
+    each((2, [[3100], [], []]), (3, [[], [3100], []]), (5, [[], [], [3100]]))
+  expect string.move(4, to) == 2
+  expect string.values(1) == expected
+  expect string.values(2) == [[3200]]
+}

@@ -98,6 +98,7 @@ pub fn refusal(refusal: Refusal, local: Zone) -> Text {
       "the jar in position {number} has a reading at {time}. If that's of the new jar, strike it first"
     }
     :no_such_swap(number) => "position {number} has no swap at that time"
+    :no_such_round => "the string has no reading at the time given by --from"
   }
 }
 
