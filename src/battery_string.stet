@@ -14,8 +14,15 @@ pub type Round = Map<PositionNumber, MicroOhms>
 // The time that a round was entered under, and the time that it was really taken.
 pub data Move { from: Moment, to: Moment } where from != to
 
-// Whether a change was made, or had been made before. Repeating a change is harmless.
-pub type Outcome = recorded | already_recorded
+// Whether a change was made, or had been made before. Repeating a change is harmless. A move that's
+// recorded also says how many readings it moved.
+pub type Outcome = recorded | moved(count: Size) | already_recorded
+
+pub fn is_any_new(outcomes: [Outcome]) -> Bool {
+  claim result == any outcome in outcomes { outcome is :recorded | :moved(_) }
+
+  outcomes.any(outcome => outcome is not :already_recorded)
+}
 
 pub type Refusal =
   | no_such_position(number: PositionNumber, size: Int)
@@ -425,6 +432,36 @@ pub fn BatteryString.move_round(edit self, move: Move) -> Size {
   _ = @record_round(move.to, round)
   for number, _ in round { @strike(number, move.from) }
   round.size
+}
+
+// True if there's a reading to move, the string was installed by the new time, and no position has
+// different values at the two times.
+pub spec fn BatteryString.accepts_move(self, move: Move) -> Bool {
+  (any number: PositionNumber { @was_measured(number, move.from) })
+    and move.to >= @installed_at
+    and every number: PositionNumber {
+      every moved: Reading {
+        every other: Reading {
+          if moved.taken_at == move.from and other.taken_at == move.to {
+            not (@has_reading(number, moved) and @has_reading(number, other))
+              or moved.micro_ohms == other.micro_ohms
+          }
+        }
+      }
+    }
+}
+
+// True if each position has nothing at the old time, has at the new time the value that it had at
+// either, and is otherwise as it was.
+pub spec fn BatteryString.is_move_of(self, before: BatteryString, move: Move) -> Bool {
+  @has_same_jars(before) and every number: PositionNumber {
+    every reading: Reading {
+      @has_reading(number, reading)
+        == ((reading.taken_at != move.from and before.has_reading(number, reading))
+          or (reading.taken_at == move.to
+            and before.has_reading(number, Reading { ..reading, taken_at: move.from })))
+    }
+  }
 }
 
 // Retires the position's jar, and installs a new one at the same moment.

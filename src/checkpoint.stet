@@ -110,7 +110,7 @@ spec fn is_true_of(action: Action, string: BatteryString) -> Bool {
     :set_levels(levels) => levels == string.levels
     :swap(number, time) => string.was_swapped(number, time)
     :round(taken_at, round, listed) => listed is none and string.has_round(taken_at, round)
-    :strike(_, _) | :strike_swap(_, _) => false
+    :strike(_, _) | :strike_swap(_, _) | :move_round(_) => false
   }
 }
 

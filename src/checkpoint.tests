@@ -1,4 +1,5 @@
 import ./helpers { day }
+import ./battery_string { Move }
 import ./drift
 
 fn rebuilt(ledger: Ledger) -> Ledger {
@@ -23,6 +24,7 @@ type Step =
   | swap(Few, Day)
   | strike(Few, Day)
   | strike_swap(Few, Day)
+  | move(Day, Few)  // to so many days later, wrapping round
   | levels(Few)
 
 fn Step.action(self) -> Action {
@@ -31,6 +33,7 @@ fn Step.action(self) -> Action {
     :swap(position, on) => :swap(position, day(on))
     :strike(position, on) => :strike(position, day(on))
     :strike_swap(position, on) => :strike_swap(position, day(on))
+    :move(on, days) => :move_round(Move { from: day(on), to: day((on + days) % 10) })
     :levels(warning) => :set_levels(drift.Levels { warning, failure: 9 })
   }
 }

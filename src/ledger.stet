@@ -2,7 +2,7 @@
 part ledger_entries
 
 import bytes { Bytes }
-import ./battery_string { BatteryString, Outcome, PositionNumber, Refusal, Round }
+import ./battery_string { BatteryString, Move, Outcome, PositionNumber, Refusal, Round, is_any_new }
 import ./drift { Levels }
 
 pub type Name = Text where is_name(it), "can't be blank, or hold control characters"
@@ -22,6 +22,7 @@ pub type Action =
   | swap(position: PositionNumber, time: Moment)
   | set_levels(Levels)
   | strike_swap(position: PositionNumber, time: Moment)
+  | move_round(Move)
 
 pub Change is Bytes { is_saved = true }
 
@@ -60,7 +61,7 @@ pub fn Ledger.apply(edit self, change: Change) -> Outcome {
   spec before = (old @strings).get(change.string)
   claim succeeds == (is_repeat(before, change.action) or is_allowed(before, change.action))
   claim (succeeds and result == :already_recorded) == is_repeat(before, change.action)
-  claim if succeeds and result == :recorded {
+  claim if succeeds and result != :already_recorded {
     @strings.get(change.string) is some(after) and is_effect(before, change.action, after)
   }
 
@@ -96,6 +97,7 @@ pub fn Ledger.apply(edit self, change: Change) -> Outcome {
       string.strike_swap(position, time)
       :recorded
     }
+    :move_round(move) => :moved(string.move_round(move))
     :set_levels(levels) => {
       if string.levels == levels { return :already_recorded }
       string.levels = levels
@@ -113,13 +115,16 @@ pub fn Ledger.apply_all(edit self, changes: [Change]) -> List<Outcome> {
     result.size == changes.size and Ledger.apply.calls.size == changes.size
   }
 
-  claim if succeeds { result.has(:recorded) == (Ledger.apply returned :recorded) }
+  claim if succeeds {
+    is_any_new(result) == (Ledger.apply returned :recorded | :moved(_))
+  }
+
   claim fails == (Ledger.apply failed _)
 
   // Rounds and swaps add all that they enter and nothing else, and lose nothing.
   claim if succeeds and are_entries(changes) { @has_gained(old self, changes, changes.size) }
   claim if succeeds and are_entries(changes) { @holds(changes, changes.size) }
-  claim if (old self).holds(changes, changes.size) { succeeds and not result.has(:recorded) }
+  claim if (old self).holds(changes, changes.size) { succeeds and not is_any_new(result) }
 
   var outcomes = List<Outcome>()
   for index, change in changes {
@@ -160,7 +165,8 @@ pub spec fn Ledger.has_same_others(self, before: Ledger, name: Name) -> Bool {
 
 // In these rules, `before` is the string that the change names, or none if there isn't one yet.
 
-// True if the string already shows the action. A strike leaves no trace, so it's never a repeat.
+// True if the string already shows the action. A strike or a move leaves no trace, so it's never a
+// repeat.
 pub spec fn is_repeat(before: BatteryString?, action: Action) -> Bool {
   string = before else return false
   match action {
@@ -168,7 +174,7 @@ pub spec fn is_repeat(before: BatteryString?, action: Action) -> Bool {
       string.positions.size() == size and string.installed_at == installed_at
     :round(taken_at, readings, listed) =>
       fits(string, listed) and string.has_round(taken_at, readings)
-    :strike(_, _) | :strike_swap(_, _) => false
+    :strike(_, _) | :strike_swap(_, _) | :move_round(_) => false
     :swap(position, time) => string.was_swapped(position, time)
     :set_levels(levels) => string.levels == levels
   }
@@ -184,6 +190,7 @@ pub spec fn is_allowed(before: BatteryString?, action: Action) -> Bool {
     :strike(position, taken_at) => string.was_measured(position, taken_at)
     :swap(position, time) => string.accepts_swap(position, time)
     :strike_swap(position, time) => string.was_swapped(position, time)
+    :move_round(move) => string.accepts_move(move)
     :set_levels(_) => true
   }
 }
@@ -205,6 +212,7 @@ pub spec fn is_effect(before: BatteryString?, action: Action, after: BatteryStri
     :strike(position, taken_at) => after.is_strike_of(string, position, taken_at)
     :swap(position, time) => after.is_swap_of(string, position, time)
     :strike_swap(position, time) => after.is_swap_strike_of(string, position, time)
+    :move_round(move) => after.is_move_of(string, move)
     :set_levels(levels) => after.levels == levels
       and after.installed_at == string.installed_at
       and identical(after.positions, string.positions)
@@ -219,7 +227,7 @@ pub fn is_recorded_only_once(take ledger: Ledger, change: Change) -> Bool {
 
   _ = ledger.apply(change) catch _ { return true }
   again = ledger.apply(change) catch _ {
-    return change.action is :strike(_, _) | :strike_swap(_, _)
+    return change.action is :strike(_, _) | :strike_swap(_, _) | :move_round(_)
   }
 
   again is :already_recorded

@@ -22,6 +22,21 @@ test "a change reaches only the string that it names" {
   expect ledger.string("A").jars.size() == 2 and ledger.string("B").jars.size() == 3
 }
 
+test "a move says how many readings it moved, and leaves another string's round alone" {
+  var ledger = Ledger()
+  round: Action = :round(day(3), Map.of_pairs([(1, 3100), (2, 3200)]), none)
+  for name in ["A", "B"] {
+    _ = ledger.make(name, :add_string(2, day(1)))
+    _ = ledger.make(name, round)
+  }
+
+  move: Action = :move_round(Move { from: day(3), to: day(2) })
+  expect ledger.make("B", move) == :moved(2)
+  expect ledger.make("B", move) fails :no_such_round
+  expect ledger.make("C", move) fails :no_such_string("C")
+  expect ledger.make("A", round) == :already_recorded
+}
+
 test "a name has to be visible, and safe to print" {
   expect is_name("UPS 1 Süd")
   expect not is_name(each("", "  ", "A\nB", "A\u{1b}[2J"))

@@ -161,5 +161,5 @@ pub fn are_recorded_only_once(take ledger: Ledger, changes: [Change]) -> Bool {
 
   _ = ledger.apply_all(changes) catch _ { return true }
   again = ledger.apply_all(changes) catch _ { return false }
-  not again.has(:recorded)
+  not is_any_new(again)
 }

@@ -4,7 +4,7 @@ import io
 import system
 import unicode
 import zone { Zone }
-import ./battery_string { PositionNumber }
+import ./battery_string { PositionNumber, is_any_new }
 import ./drift { Levels }
 import ./entries
 import ./ledger { Action, Change, Name }
@@ -122,7 +122,7 @@ fn run(folder: Path, command: Command, local: Zone) -> Text {
   claim if is_report { storage.save never called }
   claim if succeeds and not is_report {
     any storage.save(_, _) returned outcomes {
-      said = if outcomes.has(:recorded) { "recorded\n" } else { "already recorded\n" }
+      said = if is_any_new(outcomes) { "recorded\n" } else { "already recorded\n" }
       if command is :import(_, _) { result.starts_with(said) } else { result == said }
     }
   }

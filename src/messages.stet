@@ -1,6 +1,6 @@
 // What the user is told when a change is made, or can't be.
 import zone { Zone }
-import ./battery_string { Outcome, Refusal }
+import ./battery_string { Outcome, Refusal, is_any_new }
 import ./entries
 import ./ledger { NameError, Reason }
 import ./sheet { Fault, Sheet }
@@ -8,7 +8,7 @@ import ./storage
 import ./times
 
 pub fn outcome(outcomes: [Outcome]) -> Str {
-  if outcomes.has(:recorded) { "recorded\n" } else { "already recorded\n" }
+  if is_any_new(outcomes) { "recorded\n" } else { "already recorded\n" }
 }
 
 // `outcomes` has what became of each of the sheet's rows.
@@ -18,9 +18,9 @@ pub fn counts(parsed: Sheet, outcomes: [Outcome]) -> Text {
   var readings = 0, swaps = 0, repeats = 0
   for index, row in parsed.rows {
     match (outcomes[index], row.event) {
-      (:recorded, :reading(_)) => readings += 1
-      (:recorded, :swap) => swaps += 1
       (:already_recorded, _) => repeats += 1
+      (_, :reading(_)) => readings += 1
+      (_, :swap) => swaps += 1
     }
   }
 

@@ -1,7 +1,7 @@
 // Keeps a ledger in a folder, as a write-ahead log of its changes.
 import io
 import server/wal
-import ./battery_string { Outcome }
+import ./battery_string { Outcome, is_any_new }
 import ./checkpoint
 import ./ledger { Change, Ledger, decode, encode }
 
@@ -47,11 +47,11 @@ pub fn save(folder: Path, changes: List<Change>) -> List<Outcome> {
   claim before wal.BlockingLog.append(_, record) {
     last Ledger.apply_all(_, applied) returned outcomes
       and identical(applied, changes)
-      and outcomes.has(:recorded)
+      and is_any_new(outcomes)
       and record == encode(changes)
   }
 
-  claim if succeeds and result.has(:recorded) { wal.BlockingLog.append returned _ }
+  claim if succeeds and is_any_new(result) { wal.BlockingLog.append returned _ }
 
   // The answer is the ledger's own, and isn't given from a log that a power cut could still undo.
   claim if succeeds {
@@ -93,7 +93,7 @@ pub fn save(folder: Path, changes: List<Change>) -> List<Outcome> {
   }
 
   outcomes = ledger.apply_all(changes)
-  if outcomes.has(:recorded) {
+  if is_any_new(outcomes) {
     log.append(encode(changes)) catch e {
       reason = e.operator_message()
       fail if e.had_no_effect() { Problem.not_saved(reason) } else { Problem.maybe_saved(reason) }
