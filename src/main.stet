@@ -4,7 +4,7 @@ import io
 import system
 import unicode
 import zone { Zone }
-import ./battery_string { PositionNumber, is_any_new }
+import ./battery_string { Move, PositionNumber, is_any_new }
 import ./drift { Levels }
 import ./entries
 import ./ledger { Action, Change, Name }
@@ -28,6 +28,7 @@ type Command =
   | swap(string: Name, position: PositionNumber, When)  // replace the jar in a position
   | strike(string: Name, position: PositionNumber, When)  // take back the reading taken at a time
   | strike_swap(string: Name, position: PositionNumber, When)  // take back the swap made at a time
+  | move_round(string: Name, MoveTimes)  // correct the time of a round's readings
   | import(file: cli.File, Import)  // enter the readings and swaps in a comma-separated file
   | set_levels(string: Name, NewLevels)  // set the drifts at which a string's jars are flagged
   | flags(string: Name?)  // list the jars past the warning or failure level, with drift in permille
@@ -43,6 +44,11 @@ data When {
   at: Text,  // when it happened, such as 2027-01-05T09:30
 }
 
+data MoveTimes {
+  from: Text,  // the time that the round was entered under
+  to: Text,    // when it was really taken
+}
+
 data Import {
   string: Name?,  // the string of every row, if the file has no such column
   at: Text?,      // the time of every row, if the file has no such column
@@ -56,6 +62,7 @@ data NewLevels {
 
 Options is cli.Cli { folder as "LEDGER", command as "COMMAND" }
 When is cli.Cli { at as "--at TIME" }
+MoveTimes is cli.Cli { from as "--from TIME", to as "--to TIME" }
 Import is cli.Cli { string as "--string NAME", at as "--at TIME" }
 
 NewLevels is cli.Cli {
@@ -65,25 +72,45 @@ NewLevels is cli.Cli {
 // An argument that can't be used, with the message for the user.
 data BadArgument { message: Text }
 
-// There's no default of "now", so that a command that's run again describes the same event.
-fn When.moment(self, local: Zone) -> Moment {
-  times.parse(@at, local) catch e { fail BadArgument { message: "--at {e.message}" } }
+fn read_time(option: Str, text: Str, local: Zone) -> Moment {
+  times.parse(text, local) catch e { fail BadArgument { message: "{option} {e.message}" } }
 }
 
 // A swap or a reading with a mistyped year would hold up every swap until then.
-fn When.past_moment(self, local: Zone) -> Moment {
-  moment = @moment(local)
+fn read_past_time(option: Str, text: Str, local: Zone) -> Moment {
+  moment = read_time(option, text, local)
   now = Clock.now()
   if moment > now {
     clock = times.format(now, local)
-    fail BadArgument { message: "--at is in the future: this computer's clock says {clock}" }
+    fail BadArgument { message: "{option} is in the future: this computer's clock says {clock}" }
   }
 
   moment
 }
 
+// There's no default of "now", so that a command that's run again describes the same event.
+fn When.moment(self, local: Zone) -> Moment { read_time("--at", @at, local) }
+fn When.past_moment(self, local: Zone) -> Moment { read_past_time("--at", @at, local) }
+
+// `--from` may be in the future, as when the round was entered while the clock was wrong.
+fn MoveTimes.move(self, local: Zone) -> Move {
+  from = read_time("--from", @from, local)
+  to = read_past_time("--to", @to, local)
+  if from == to {
+    fail BadArgument { message: "--to is the same minute as --from" }
+  }
+
+  Move { from, to }
+}
+
 fn record(folder: Path, string: Name, action: Action) -> Text {
   messages.outcome(storage.save(folder, [Change { string, action }]))
+}
+
+fn record_move(folder: Path, string: Name, move: Move) -> Text {
+  outcomes = storage.save(folder, [Change { string, action: :move_round(move) }])
+  [:moved(count)] = outcomes else panic("a move that's accepted is counted")
+  "{messages.outcome(outcomes)}moved: {count}\n"
 }
 
 fn read_sheet(file: Path, options: Import, local: Zone) -> Sheet {
@@ -123,7 +150,11 @@ fn run(folder: Path, command: Command, local: Zone) -> Text {
   claim if succeeds and not is_report {
     any storage.save(_, _) returned outcomes {
       said = if is_any_new(outcomes) { "recorded\n" } else { "already recorded\n" }
-      if command is :import(_, _) { result.starts_with(said) } else { result == said }
+      match command {
+        :import(_, _) => result.starts_with(said)
+        :move_round(_, _) => outcomes is [:moved(count)] and result == "{said}moved: {count}\n"
+        else => result == said
+      }
     }
   }
 
@@ -139,6 +170,7 @@ fn run(folder: Path, command: Command, local: Zone) -> Text {
     :strike(string, position, when) => record(folder, string, :strike(position, when.moment(local)))
     :strike_swap(string, position, when) =>
       record(folder, string, :strike_swap(position, when.moment(local)))
+    :move_round(string, given) => record_move(folder, string, given.move(local))
     :import(file, options) =>
       import_sheet(folder, read_sheet(file.path(), options, local), options.dry_run, local)
     :set_levels(string, NewLevels { warning, failure }) =>

@@ -1218,3 +1218,105 @@ test "an import and another command at once act as if one ran after the other" w
     check_concurrent(import_rows, second, reads: ["room export"])
   })
 }
+
+fn moved(count: Int) -> CommandResult { CommandResult { stdout: "recorded\nmoved: {count}\n" } }
+
+fn move(from: Str, to: Str) -> CommandResult { jars("move-round A --from {from} --to {to}") }
+
+const no_round = "the string has no reading at the time given by --from"
+
+// The round of 12 February went in under 2 December, and April's is in two parts.
+const misdated_file = """
+  position,time,micro_ohms
+  1,2026-01-05T09:00+00:00,3500
+  2,2026-01-05T09:00+00:00,3600
+  3,2026-01-05T09:00+00:00,3550
+  1,2026-03-02T09:00+00:00,3510
+  2,2026-03-02T09:00+00:00,3610
+  3,2026-03-02T09:00+00:00,3560
+  1,2026-04-06T09:00+00:00,3510
+  2,2026-04-06T09:00+00:00,5600
+  1,2026-04-06T21:00+00:00,3510
+  3,2026-04-06T21:00+00:00,3570
+  1,2026-12-02T09:00+00:00,3400
+  2,2026-12-02T09:00+00:00,3590
+  """
+
+test "a failure that a misdated round hid is flagged once the round is moved" with scenarios {
+  scenarios.run(main, autostart: false, settings: ["TZ=UTC"], () => {
+    move_clock(24h * 365 * 5)
+    added = jars("add-string A 3 --at 2026-01-05T08:00+00:00")
+    expect added.exit_code == 0 and added.stdout == "recorded\n"
+    write_file("rounds.csv", misdated_file)
+    expect jars("import rounds.csv --string A") == imported("recorded", 12, 0, 0, 0)
+    expect_report("flags", "3 jars: 0 failure, 0 warning, 3 ok, 0 not measured")
+
+    expect move("2026-04-06T21:00+00:00", "2026-03-02T09:00+00:00")
+      == failure(1, "position 3 already has a reading of 3560 at that time")
+    expect move("2026-12-02T09:00+00:00", "2026-12-02T10:00+01:00")
+      == failure(2, "--to is the same minute as --from")
+    expect move("2026-12-02T09:00+00:00", "2026-02-12T09:00+00:00") == moved(2)
+    expect move("2026-12-02T09:00+00:00", "2026-02-12T09:00+00:00") == failure(1, no_round)
+    expect move("2026-04-06T21:00+00:00", "2026-04-06T09:00+00:00") == moved(2)
+    expect_report(
+      "export",
+      """
+        string,position,time,event,micro_ohms,baseline,drift,flag
+        A,1,2026-01-05T09:00+00:00,reading,3500,3400,29,ok
+        A,1,2026-02-12T09:00+00:00,reading,3400,3400,0,ok
+        A,1,2026-03-02T09:00+00:00,reading,3510,3400,32,ok
+        A,1,2026-04-06T09:00+00:00,reading,3510,3400,32,ok
+        A,2,2026-01-05T09:00+00:00,reading,3600,3590,2,ok
+        A,2,2026-02-12T09:00+00:00,reading,3590,3590,0,ok
+        A,2,2026-03-02T09:00+00:00,reading,3610,3590,5,ok
+        A,2,2026-04-06T09:00+00:00,reading,5600,3590,559,failure
+        A,3,2026-01-05T09:00+00:00,reading,3550,3550,0,ok
+        A,3,2026-03-02T09:00+00:00,reading,3560,3550,2,ok
+        A,3,2026-04-06T09:00+00:00,reading,3570,3550,5,ok
+        """,
+    )
+    expect jars("flags").stdout.ends_with("3 jars: 1 failure, 0 warning, 2 ok, 0 not measured\n")
+  })
+}
+
+test "a move that's refused, or has a bad argument, writes nothing" with scenarios {
+  with_ledger(() => {
+    enter_rounds()
+    before = log_contents()
+    (from, to) = ("2020-05-01T09:00", "2020-01-05T09:00")
+    expect jars("move-round B --from {from} --to {to}") == failure(1, "there's no string called B")
+    expect move("2020-05-01T09:01", to) == failure(1, no_round)
+    expect move(from, "2020-01-01T07:59") == failure(1, "position 1 had no jar yet at that time")
+    expect run_command("missing move-round A --from {from} --to {to}")
+      == run_command("missing flags")
+
+    malformed = "isn't a time such as 2027-01-05T09:30 or 2027-01-05T09:30+01:00"
+    for bad in ["2020-05-01", "2020-05-01T09:0", "2020-05-01T09:00:00"] {
+      expect move(bad, to) == failure(2, "--from {malformed}")
+      expect move(from, bad) == failure(2, "--to {malformed}")
+    }
+
+    future = move(from, "2920-01-01T09:00")
+    expect future.exit_code == 2 and future.stderr.starts_with("jars: --to is in the future")
+    expect move(to, to) == failure(2, "--to is the same minute as --from")
+    expect jars("move-round A --from {from}").exit_code == 2
+    expect jars("move-round A --to {to}").exit_code == 2
+    expect log_contents() == before
+  })
+}
+
+test "a round that was entered while the clock was ahead can be moved back" with scenarios {
+  with_ledger(() => {
+    move_clock(24h * 365 * 30)
+    enter("round A --at 2040-02-01T09:00 3000 6000 4000")
+    move_clock(24h * 365 * -30)
+    expect move("2040-02-01T09:00", "2020-02-01T09:00") == moved(3)
+  })
+}
+
+test "importing a file again brings a moved round back at the file's time" with scenarios {
+  with_history(() => {
+    expect move("2026-04-06T09:00", "2026-06-04T09:00") == moved(2)
+    expect jars("import history.csv") == imported("recorded", 2, 0, 7, 1)
+  })
+}
