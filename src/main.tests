@@ -1320,3 +1320,43 @@ test "importing a file again brings a moved round back at the file's time" with 
     expect jars("import history.csv") == imported("recorded", 2, 0, 7, 1)
   })
 }
+
+test "once rounds are moved, every report is that of a ledger that had them at the right times" (
+  visits: [[Visit; 5]; 2],
+  moves: [(Month, Month); 4],
+) with scenarios {
+  set_time_limit(120s)
+  scenarios.run(main, autostart: false, settings: [berlin], () => {
+    // With only two values, a reading meets its like as often as another.
+    var right = visits
+    for edit own in right {
+      for edit visit in own { visit.value = visit.value.map(value => 1 + value % 2) }
+    }
+
+    enter_visits("room", right)
+    for (from, to) in moves {
+      answer = move(start_of(from), start_of(to))
+      pairs = right.map(own => (own[from - 2].value, own[to - 2].value))
+      count = pairs.count(pair => pair.0 is not none)
+      clash = pairs.find_where(pair => pair is (some(a), some(b)) and a != b)
+      if from == to {
+        expect answer == failure(2, "--to is the same minute as --from")
+      } else if count == 0 {
+        expect answer == failure(1, no_round)
+      } else if clash is some(index) {
+        expect answer.exit_code == 1 and answer.stdout == ""
+        expect answer.stderr.starts_with("jars: position {index + 1} already has a reading")
+      } else {
+        expect answer == moved(count)
+        for edit own in right {
+          if own[from - 2].value.take() is some(value) { own[to - 2].value = value }
+        }
+      }
+    }
+
+    enter_visits("twin", right)
+    for report in ["flags", "show", "history A 1", "history A 2", "export"] {
+      expect jars(report) == CommandResult { stdout: run_command("twin {report}").stdout }
+    }
+  })
+}

@@ -1,5 +1,6 @@
 // Compares what technicians read with a plain model of the spec. The model has no jars. It keeps
 // the swaps and the readings in flat lists, and works out from their times which belong together.
+import ./battery_string { Move }
 import ./helpers { day }
 import ./ledger { Action, Change }
 import ./sheet
@@ -26,8 +27,12 @@ type Step =
   | swap(Place, Day)
   | strike(Place, Day)
   | strike_swap(Place, Day)
+  | move(Days)
   | set_levels(Setting)
   | import([Visit; 3])
+
+// The command line refuses a move to the same time.
+data Days { from: Day, to: Day } where from != to
 
 // What a file says of one position on one day, in up to two rows.
 data Visit { place: Place, on: Day, value: Value?, is_swapped: Bool }
@@ -70,6 +75,20 @@ fn Model.step(edit self, step: Step) -> Bool {
     :strike_swap(place, on) => {
       index = @swaps.find((place, on)) else return false
       _ = @swaps.remove(index)
+    }
+    :move(Days { from, to }) => {
+      if to < 1 or not @readings.any(had => had.on == from) { return false }
+
+      var after = List<Taken>()
+      for had in @readings {
+        after.push_unique(if had.on == from { Taken { ..had, on: to } } else { had })
+      }
+
+      if [1, 2].any(place => after.count(had => had.place == place and had.on == to) > 1) {
+        return false
+      }
+
+      @readings = after
     }
     :set_levels(setting) => @levels = setting
     :import(visits) => {
@@ -151,6 +170,7 @@ fn Step.changes(self) -> List<Change> {
     :swap(place, on) => :swap(place, day(on))
     :strike(place, on) => :strike(place, day(on))
     :strike_swap(place, on) => :strike_swap(place, day(on))
+    :move(Days { from, to }) => :move_round(Move { from: day(from), to: day(to) })
     :set_levels(setting) =>
       :set_levels(Levels { warning: setting.warning, failure: setting.failure })
     :import(visits) => {
