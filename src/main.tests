@@ -1360,3 +1360,72 @@ test "once rounds are moved, every report is that of a ledger that had them at t
     }
   })
 }
+
+const move_round = "room move-round A --from 2020-07-01T09:00 --to 2020-05-01T09:00"
+
+// Gives `move_round` a round with one reading that becomes one with its like, and one that passes a
+// swap. If the log is to be full, a long name pads it until the move will make a checkpoint due.
+fn prepare_move(is_log_full: Bool) {
+  enter("round A --at 2020-05-01T09:00 1=3700")
+  enter("swap A 3 --at 2020-06-01T10:00")
+  enter("round A --at 2020-07-01T09:00 3700 - 4100")
+  if is_log_full {
+    enter("add-string {"Z".repeat(3885)} 1 --at 2020-01-01T08:00")
+  }
+
+  expect not has_checkpoint()
+}
+
+test "a moved round stays moved, in the log or in the checkpoint that it sets off" with scenarios {
+  with_ledger(() => {
+    is_log_full = each(false, true)
+    prepare_move(is_log_full)
+    expect run_command(move_round) == moved(2)
+    expect has_checkpoint() == is_log_full
+    expect run_command(move_round) == failure(1, no_round)
+    expect_report(
+      "export",
+      """
+        string,position,time,event,micro_ohms,baseline,drift,flag
+        A,1,2020-05-01T09:00+00:00,reading,3700,3700,0,ok
+        A,3,2020-05-01T09:00+00:00,reading,4100,4100,0,ok
+        A,3,2020-06-01T10:00+00:00,swap,,,,
+        """,
+    )
+  })
+}
+
+test "whatever fails, the whole round is at its old time or at its new one" with scenarios {
+  set_time_limit(120s)
+  with_ledger(() => {
+    prepare_move(false)
+    check_all_or_nothing(move_round, reads: ["room export"])
+  })
+}
+
+test "whatever fails, a move that sets off a checkpoint is recorded whole or not at all"
+    with scenarios {
+  set_time_limit(120s)
+  with_ledger(() => {
+    prepare_move(true)
+    check_all_or_nothing(move_round, reads: ["room export"], ignored_files: log_files)
+  })
+}
+
+test "a move and another command at once act as if one ran after the other" with scenarios {
+  set_time_limit(120s)
+  with_ledger(() => {
+    prepare_move(false)
+
+    // If it comes first, one round adds to the move's count, and the other stands in its way.
+    second = each(
+      move_round,
+      Write.round.arguments,
+      "room round A --at 2020-05-01T09:00 3=4101",
+      "room strike A 3 --at 2020-07-01T09:00",
+      strike_swap,
+      "room export",
+    )
+    check_concurrent(move_round, second, reads: ["room export"])
+  })
+}

@@ -21,3 +21,9 @@ summary="$jars jars: 0 failure, $((jars - 2)) warning, 1 ok, 1 not measured"
 "$PROGRAM" room strike-swap A "$jars" --at 2026-06-01T10:00
 summary="$jars jars: 0 failure, $((jars - 1)) warning, 1 ok, 0 not measured"
 [ "$("$PROGRAM" room flags | tail -n 1)" = "$summary" ]
+
+# The high round becomes the first, and so there's nothing left to flag.
+"$PROGRAM" room move-round A --from 2026-05-01T09:00 --to 2026-01-05T09:00 > moved
+[ "$(cat moved)" = "$(printf 'recorded\nmoved: %d' $((jars - 1)))" ]
+summary="$jars jars: 0 failure, 0 warning, $jars ok, 0 not measured"
+[ "$("$PROGRAM" room flags | tail -n 1)" = "$summary" ]
