@@ -342,6 +342,7 @@ pub fn BatteryString.record_round(edit self, taken_at: Moment, round: Round) -> 
   claim succeeds == (old self).accepts_round(taken_at, round)
   claim if succeeds { @is_round_of(old self, taken_at, round) }
   claim if succeeds { @has_round(taken_at, round) }
+  claim if succeeds { result is not :moved(_) }
   claim if succeeds {
     (result == :already_recorded) == (old self).has_round(taken_at, round)
   }
@@ -409,10 +410,16 @@ pub spec fn BatteryString.is_strike_of(
 
 // Returns every reading that the string has at this time, in the order of their positions.
 fn BatteryString.round_at(self, time: Moment) -> Round {
+  claim succeeds
+  claim if succeeds { @is_round_at(result, time, @positions.size()) }
+  claim if succeeds { result.size == @count_measured(time, @positions.size()) }
+
   var round = Round()
   if time < @installed_at { return round }
 
   for index in 0..@size() {
+    invariant @is_round_at(round, time, index) and round.size == @count_measured(time, index)
+
     number = index + 1
     if @jars.at(@jar_at(number, time)).reading_at(time) is some(reading) {
       round[number] = reading.micro_ohms
@@ -422,16 +429,77 @@ fn BatteryString.round_at(self, time: Moment) -> Round {
   round
 }
 
+// True if the round has just the readings that the first `count` positions have at this time.
+spec fn BatteryString.is_round_at(self, round: Round, taken_at: Moment, count: Int) -> Bool {
+  every number: PositionNumber {
+    every micro_ohms: MicroOhms {
+      (round.get(number) == micro_ohms)
+        == (number <= count and @has_reading(number, Reading { taken_at, micro_ohms }))
+    }
+  }
+}
+
+// How many of the first `count` positions have a reading at this time.
+pub spec fn BatteryString.count_measured(self, time: Moment, count: Int) -> Int {
+  if count <= 0 { return 0 }
+  @count_measured(time, count - 1) + if @was_measured(count, time) { 1 } else { 0 }
+}
+
+fn BatteryString.strike_round(edit self, taken_at: Moment, round: Round) {
+  proved require @has_round(taken_at, round)
+  claim succeeds
+  claim @has_same_jars(old self)
+  claim every number: PositionNumber {
+    every reading: Reading {
+      @has_reading(number, reading)
+        == ((old self).has_reading(number, reading)
+          and not (reading.taken_at == taken_at and round.has(number)))
+    }
+  }
+
+  for number, _ in round {
+    invariant @has_same_jars(old self)
+    invariant every each: PositionNumber {
+      every reading: Reading {
+        @has_reading(each, reading)
+          == ((old self).has_reading(each, reading)
+            and not (reading.taken_at == taken_at and round.has(each) and not _rest.has(each)))
+      }
+    }
+
+    @strike(number, taken_at)
+  }
+}
+
 // Corrects the time of a round, and returns how many readings it has. Each goes to the jar that was
 // in its position at the new time, which is another if there's a swap between the two.
 pub fn BatteryString.move_round(edit self, move: Move) -> Size {
+  claim succeeds == (old self).accepts_move(move)
+  claim if succeeds { @is_move_of(old self, move) }
+  claim if succeeds {
+    result == (old self).count_measured(move.from, (old @positions).size())
+  }
+
+  claim if fails { identical(self, old self) }
+
+  // Whatever the two times are, no position loses a value, or gains one that it never read.
+  claim every number: PositionNumber {
+    every value: MicroOhms {
+      @ever_read(number, value) == (old self).ever_read(number, value)
+    }
+  }
+
   round = @round_at(move.from)
   if round.is_empty() { fail Refusal.no_such_round }
 
   // Only this can be refused, so it comes before anything is struck.
   _ = @record_round(move.to, round)
-  for number, _ in round { @strike(number, move.from) }
+  @strike_round(move.from, round)
   round.size
+}
+
+spec fn BatteryString.ever_read(self, number: Int, micro_ohms: MicroOhms) -> Bool {
+  any taken_at: Moment { @has_reading(number, Reading { taken_at, micro_ohms }) }
 }
 
 // True if there's a reading to move, the string was installed by the new time, and no position has
@@ -471,6 +539,7 @@ pub fn BatteryString.swap(edit self, number: PositionNumber, time: Moment) -> Ou
   claim if is_swapped { @is_swap_of(old self, number, time) }
   claim (succeeds and result == :already_recorded) == (old self).was_swapped(number, time)
   claim if succeeds { @was_swapped(number, time) }
+  claim if succeeds { result is not :moved(_) }
 
   // A swap that comes after the jar's installation and all of its readings is never refused.
   claim is_swapped == (old self).accepts_swap(number, time)

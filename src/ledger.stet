@@ -65,6 +65,12 @@ pub fn Ledger.apply(edit self, change: Change) -> Outcome {
     @strings.get(change.string) is some(after) and is_effect(before, change.action, after)
   }
 
+  // A move, and nothing else, says how many readings the string had at the old time.
+  claim if succeeds { (result is :moved(_)) == (change.action is :move_round(_)) }
+  claim if succeeds and result is :moved(count) and change.action is :move_round(move) {
+    before is some(was) and count == was.count_measured(move.from, was.positions.size())
+  }
+
   claim if fails or result == :already_recorded { identical(self, old self) }
   claim @has_same_others(old self, change.string)
 
