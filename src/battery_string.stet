@@ -458,7 +458,6 @@ fn BatteryString.strike_round(edit self, taken_at: Moment, round: Round) {
   }
 
   for number, _ in round {
-    invariant @has_same_jars(old self)
     invariant every each: PositionNumber {
       every reading: Reading {
         @has_reading(each, reading)
