@@ -53,6 +53,8 @@
 - A move to before the string's installation is refused, as a round at that time is. If several
   positions stand in a move's way, the message names the lowest.
 - A move's `--from` and `--to` are the same minute if they're the same moment, whatever their offsets.
+  As for `strike`, a reading from when the zone was offset by part of a minute is only found by its
+  local time, with no offset.
 - A string can't be undone.
 - A position has at most one reading at a time. The same value again is a repeat, and another value
   is refused, along with the rest of its round.

@@ -44,6 +44,8 @@ The other commands are:
     jars room strike-swap A 2 --at 2026-10-06T11:30     # take back a mistaken swap
     jars room set-levels A --warning 250 --failure 400  # they start at 200 and 500
 
+`import`, `export` and `move-round` have sections of their own below.
+
 **After a crash or a flat battery, run the same command again.** The change was saved whole or not at
 all, and it's never recorded twice. To back a ledger up, copy its whole folder while no command is
 running. **A copy that was cut short reads as an earlier ledger,** with no warning, and can leave out a
@@ -88,7 +90,8 @@ a row, as when two rows disagree.
 
 **Importing an old file again brings back whatever was struck since.** Rows that the ledger still holds
 are only repeats, but a struck one is new again. If it no longer fits, as when its reading was replaced
-by another, the file is refused. So mend the file too, or check the counts of a dry run first.
+by another, the file is refused. A round that was moved comes back at the file's time too, as well as
+staying at its new one. So mend the file too, or check the counts of a dry run first.
 
     jars room export > all.csv     # every reading and swap, with each reading's baseline, drift and flag
     jars room export A > a.csv     # just one string's
@@ -100,6 +103,30 @@ from before `import` may refuse to open a ledger once it's been used there.
 **An export may not read back exactly for dates when the computer's zone was offset by part of a minute,**
 as Liberia's was until 1972. The offset is written without its seconds, so such a time can come back as
 much as a minute off.
+
+## Moving a round
+A round that went in under the wrong date can pass for the latest, and hide a failure. Say that the first
+example's last round was really taken on 10 May:
+
+    jars room move-round A --from 2026-10-05T09:00 --to 2026-05-10T09:00
+
+That prints:
+
+    recorded
+    moved: 4
+
+Every reading that the string has in the minute `--from` gets the time `--to`, whether it was typed or
+imported. Readings in other minutes stay, so a tester's file that spans several needs a move for each.
+Baselines, drifts and flags then go by the corrected times, and flags may rise or fall.
+- `--to` may be earlier or later, but not in the future or before the string was installed.
+- **Swaps don't move.** A reading that passes one goes to the jar that was in its position at `--to`.
+- If a position already has the same value at `--to`, the two become one, which counts as moved. If it
+  has another, the whole move is refused, and the message names the position.
+- Moving a round back also takes along any readings that were at `--to` already.
+
+If you run it again after a crash, "has no reading at the time given by --from" means that the first run
+was saved, which `history` will confirm. A build from before `move-round` may refuse to open a ledger once
+it's been used there.
 
 ## Mending a swap
 `strike-swap` makes one jar of the two that a swap retired and installed, with every reading of both.
@@ -136,6 +163,11 @@ swaps and readings, so take those back first, and enter them again afterwards:
   other jar. It's recorded just when it comes after the old jar's installation and all its readings.
 - `strike-swap` removes the one swap that it names, and is refused just when there's none, as on a
   repeat. Every position keeps its other swaps and exactly its readings, and the levels stay.
+- A move leaves each of the string's readings from `--from` at its own position, with its value, at
+  `--to`, and none at `--from`. No other reading changes, and nor do the swaps or the levels. No position
+  loses a value, or gains one that it never read. The count is of the positions that had such a reading.
+- A move is refused just when there's no such string or reading, as on a repeat, when `--to` is before
+  the string's installation, or when a position has different values at the two times.
 - A string's installation, swaps and readings alone decide its jars. So after `strike-swap` they're
   those of a ledger that never had that swap. That the printed reports match too is only tested.
 - A new string has no readings or retired jars, and the default levels. Setting levels changes only
@@ -159,8 +191,8 @@ swaps and readings, so take those back first, and enter them again afterwards:
 - The flag never falls as drift grows, and rounding never changes it.
 - While the levels stay the same, a jar's next reading never lowers the flag of an earlier one. If
   it's no lower than the last, it never lowers the jar's drift or flag either. A next reading is one
-  that was taken after all the others: one that's entered late, or striking a reading or a swap, can
-  lower a flag.
+  that was taken after all the others: one that's entered late, moving a round, or striking a reading or
+  a swap, can lower a flag.
 - `flags` has one row for each jar in service whose latest reading is past a level, and no others.
   Failures come first, then the greater drifts, and ties go by string and position. The proof covers
   the string and position that each row names. Writing out its other cells is only tested.
@@ -176,13 +208,15 @@ swaps and readings, so take those back first, and enter them again afterwards:
 
 ## What's only tested
 - Recovery. A simulation tries a kill, a power cut and a failing disk at the file operations of every
-  kind of change, and of a checkpoint that's set off by a round, a swap, a `strike-swap` or an import.
-  Commands are also run at the same time, during a checkpoint too, and on a log that's damaged or has
-  lost a file.
+  kind of change, and of a checkpoint that's set off by a round, a swap, a `strike-swap`, a move or an
+  import. Commands are also run at the same time, during a checkpoint too, and on a log that's damaged
+  or has lost a file.
 - Reading the other arguments and times, and passing them to the proved rules. That includes refusing
   a time that's in the future or lacks a digit, and a new name with white space at an end.
 - Reading a file's rows and passing them to the proved rules, the line in a message, the counts, and
   what a dry run prints. On drawn files, an import is compared with typing its rows in time order.
+- That a move's count reaches the screen unchanged, and which position its refusal names. On drawn
+  histories, the reports after moves are compared with those of a ledger that had the right times.
 - That an export gives the same reports in another ledger, and that ten years of 1,000 jars go through.
 - That a ledger from before `strike-swap` opens, and gives the same reports.
 - What `show`, `history` and `export` list, which is compared with a plain model, and the reports' totals.
