@@ -152,7 +152,12 @@ swaps and readings, so take those back first, and enter them again afterwards:
    Each goes to the jar that was there when it was taken.
 
 ## What's proved
-**Jars and changes.** These hold of `Ledger.apply`, which makes every change, whether new or loaded.
+The proofs cover the rules themselves. Except where a rule below says otherwise, **the work around them is
+only tested:** loading the ledger, reading arguments and files, passing those to the rules, printing the
+answer, and recovering from a crash. A bad argument, such as a time in the future, is turned away before
+these rules apply.
+
+**Jars and changes.**
 - From a string's installation on, each position held exactly one jar at every moment. A jar only
   holds readings from its time in service, and the minute of a swap is the new jar's.
 - A round stores each of its readings with the jar that was in that position at the time, and changes
@@ -168,18 +173,18 @@ swaps and readings, so take those back first, and enter them again afterwards:
   loses a value, or gains one that it never read. The count is of the positions that had such a reading.
 - A move is refused just when there's no such string or reading, as on a repeat, when `--to` is before
   the string's installation, or when a position has different values at the two times.
-- A string's installation, swaps and readings alone decide its jars. So after `strike-swap` they're
-  those of a ledger that never had that swap. That the printed reports match too is only tested.
+- A string's installation, swaps and readings alone decide its jars. So after `strike-swap`, the jars
+  are those of a ledger that never had that swap.
 - A new string has no readings or retired jars, and the default levels. Setting levels changes only
   the levels.
 - A change reaches no other string. One that's refused, or already recorded, leaves the ledger as it
   was, and making a change twice in a row never records it twice.
-- Each value that's typed in a round is given to the position that it was typed for. That a
+- When a round's entries are read, each value gets the position that it was typed for. That a
   well-formed round is never rejected as a bad argument is only tested.
 
-**Imports.** These start from a file's rows, once they've been read.
-- The rows are put in time order, with a minute's swaps first. Each is then made as a round or a swap,
-  by `Ledger.apply`, and the import is refused just when one of them is.
+**Imports.**
+- The rows are put in time order, with a minute's swaps first. Each then follows the rules above for a
+  round or a swap, and the import is refused just when one of them is.
 - Afterwards each position has the readings and swaps that it had, and those of the rows, and no others,
   whatever their order. The strings and their levels stay. Importing the same rows again is accepted,
   and records nothing.
@@ -189,22 +194,23 @@ swaps and readings, so take those back first, and enter them again afterwards:
 - A jar's baseline is the lowest of its own first three readings, or the lowest so far while it has
   fewer. Its drift is the exact number of whole permille from that.
 - The flag never falls as drift grows, and rounding never changes it.
-- While the levels stay the same, a jar's next reading never lowers the flag of an earlier one. If
-  it's no lower than the last, it never lowers the jar's drift or flag either. A next reading is one
-  that was taken after all the others: one that's entered late, moving a round, or striking a reading or
-  a swap, can lower a flag.
+- While the levels stay the same, a reading that's taken after all of a jar's others never lowers the
+  flag of an earlier one. If it's no lower than the last, it never lowers the jar's drift or flag either.
+  A flag can still fall when you enter an older reading, move a round, or strike a reading or a swap.
 - `flags` has one row for each jar in service whose latest reading is past a level, and no others.
   Failures come first, then the greater drifts, and ties go by string and position. The proof covers
   the string and position that each row names. Writing out its other cells is only tested.
 
-**Saving.** These stop at the calls of the write-ahead log.
-- A command saves at most one record, which reads back as it was written. An import's has all of its
-  rows, and is only written once every one has been accepted. A command is only reported as newly
-  recorded once the log has taken it. Nothing else is written but a checkpoint, the folder and the log's
-  own upkeep, and a report, an export or a dry run writes nothing.
-- Applying a checkpoint's changes to an empty ledger refuses none, and rebuilds every string with the
-  same levels, and every position with the same jars and readings. The loops that hand those changes
-  to the log, and take them back, are only tested.
+**Saving.** The ledger's files hold a log of its changes. Now and then the log is replaced by a checkpoint,
+which is a list of changes that rebuilds the ledger. These rules cover what's handed to the log, and not
+how the log keeps it on disk.
+- A command saves its changes as one record, and only once all of them have been accepted. The record's
+  bytes read back as the same changes.
+- A command only prints "recorded" once the log has taken that record.
+- Nothing else is written but a checkpoint, the folder and the log's own upkeep. A report, an export or
+  a dry run writes nothing.
+- A checkpoint's changes rebuild every string with the same levels, and every position with the same
+  jars and readings. That all of them reach the log is only tested.
 
 ## What's only tested
 - Recovery. A simulation tries a kill, a power cut and a failing disk at the file operations of every
@@ -217,10 +223,13 @@ swaps and readings, so take those back first, and enter them again afterwards:
   what a dry run prints. On drawn files, an import is compared with typing its rows in time order.
 - That a move's count reaches the screen unchanged, and which position its refusal names. On drawn
   histories, the reports after moves are compared with those of a ledger that had the right times.
+- That after `strike-swap`, the printed reports are those of a ledger that never had that swap.
 - That an export gives the same reports in another ledger, and that ten years of 1,000 jars go through.
 - That a ledger from before `strike-swap` opens, and gives the same reports.
 - What `show`, `history` and `export` list, which is compared with a plain model, and the reports' totals.
 
 ## What's checked at run time
 Each saved change is checked again by the same rules whenever the ledger is loaded. A damaged log is
-refused, but one that has lost its end, as in a copy that was cut short, reads as an earlier ledger.
+refused, **unless the damage is at its end.** One that has lost its end, as in a copy that was cut short,
+reads as an earlier ledger, with no warning. So, at times, does one whose last change is damaged (see
+REVIEWS.md).
