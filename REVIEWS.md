@@ -59,3 +59,60 @@ README.md or NOTES.md allows each of these, but each can hurt a user. The first 
 Others were settled by the owner, and work as README.md says: a late entry can lower a flag, a jar that's
 bad from its first reading is ok, look-alike names are different strings, an export writes a name such as
 `=1+1` as it is, and a time in Liberia in 1971 reads back early.
+
+## 2027-01-07, of 95e880f
+This review looked where the one above didn't, and found one small bug. The code is the same, and the bug
+above is still there. Everything below was run on the built program.
+
+### What was tried
+- 15,000 simulated power cuts, three in a row, so that some fell during recovery. Each was built from the
+  file calls of a round, a swap, a strike, a `strike-swap`, a move or an import, with some unsynced
+  sectors and truncations left out. Each left the old ledger or the new one, and kept what was reported
+  as recorded. A harsher model, where a lost truncation also zeroes sectors, at times left a ledger that
+  was refused as damaged. That isn't counted as a bug.
+- 16,401 changed bytes in five ledgers, most of them just after a checkpoint. Each was refused, or did no
+  harm. Also failing reads during reports and dry runs, and closed or full outputs.
+- 30,000 files with a few characters changed. None caused a panic, each that was accepted agreed with a
+  separate reader, and every dry run agreed with its import.
+- Imported and exported times around the clock changes since 1990 in 598 zones, odd settings of `TZ`, odd
+  folder names, and arguments that look like options.
+- Three earlier builds on newer ledgers. Each read the ledger rightly or refused it, and none harmed it.
+- Ten years of daily and hourly readings, 2,000 strings, 20,000 swaps in one position, and 200 moves on
+  the longest string.
+
+### Bug: a refused change leaves an empty file in place of the missing records
+
+    jars room add-string A 2 --at 2026-01-05T08:00
+    jars room round A --at 2026-01-05T09:00 3500 3500
+    mkdir copy && cp room/ledger.1 copy/       # a copy that missed a file
+    jars copy flags                            # "its file ledger.0 is missing"
+    jars copy swap A 1 --at 2026-02-01T09:00   # refused, with exit code 3
+    jars copy flags
+
+**The right answer** is "its file ledger.0 is missing" again, with the folder as it was. NOTES.md says that
+what's refused changes nothing (rule 5), and that reports name a missing file.
+
+**What it did:** the refused swap made an empty copy/ledger.0, and said "the journal is damaged … Keep both
+files unchanged, and restore a backup". From then on, reports say "the journal is damaged", and name no file.
+
+The program loses nothing itself, and a plain `cp room/* copy/` mends the copy. But the empty file is newer
+than the real one. So `cp -u room/* copy/` doesn't mend it, and `cp -u copy/* room/` wipes the only records.
+
+### More gaps for the owner to decide
+The documents allow each of these, or say nothing. The first three hide a failure.
+1. **A move of an imported round may take only part of it.** A tester's file dates positions 1 and 2 at
+   09:03 and position 3 at 09:04, on the wrong day. Moving 09:03 prints `moved: 2`, and position 3's
+   misdated 3500 still hides June's 5600. README.md says to move each minute, but the output gives no hint.
+2. **A jar that's no longer measured stays ok.** One that was read in 2020 and skipped in 2026 is among
+   the "2 ok" of `flags`. Only the other reports give its date.
+3. **Ditto marks in a column that's ignored swallow rows.** Under `position,micro_ohms,note`, the lines
+   `2,3500,"` and `3,5600,"` are one row with a quoted note, as the format has it. The import is recorded
+   with `skipped: 0`, and without the 5600. It takes a file that was written by hand.
+4. **A string that's added with the wrong date or size can't be mended.** After 2026-12-02 for 2026-02-12,
+   February's round is refused, and so is adding the string again. It takes another name or a new ledger.
+5. **Importing older readings behind a very long history slows the later commands.** With nine years of
+   hourly readings for 60 jars, `flags` took 2 seconds. After the year before them was imported, `flags`
+   and `swap` took about 40 seconds each time. Ten years of daily readings for 240 jars stayed under a
+   second, so it takes a monitor's data, and not rounds by hand.
+6. **The ledger's files are made for their owner alone** (mode 600), even under umask 002. So technicians
+   with separate logins can't share a ledger as it's made. README.md doesn't say so.
