@@ -741,6 +741,24 @@ test "a damaged ledger is refused, and left as it is" with scenarios {
   })
 }
 
+test "damage to the last round doesn't pass for a ledger that never had it" with scenarios {
+  scenarios.run(main, autostart: false, settings: ["TZ=UTC"], () => {
+    move_clock(24h * 365 * 5)
+    size = each(41, 42, 43)
+    expect jars("add-string A {size} --at 2026-01-05T08:00").stdout == "recorded\n"
+    enter("round A --at 2026-01-05T09:00{" 3500".repeat(size)}")
+    enter("round A --at 2026-04-06T09:00 5600{" 3500".repeat(size - 1)}")
+    expect jars("flags").stdout.contains("1 failure")
+
+    var log = read_file_bytes("room/ledger.0") else panic("the log starts in this file")
+    log[400] = 'X'
+    write_file("room/ledger.0", log)
+    expect jars("flags") == failure(3, "the ledger can't be opened: the journal is damaged")
+    expect jars("swap A 1 --at 2026-06-01T10:00").exit_code == 3
+    expect read_file_bytes("room/ledger.0") == log
+  })
+}
+
 test "a ledger that was copied without its second file isn't taken for no ledger" with scenarios {
   with_ledger(() => {
     enter_rounds()
