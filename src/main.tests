@@ -2,8 +2,8 @@
 import bytes
 import random
 import server/scenarios {
-  CommandResult, check_all_or_nothing, check_concurrent, move_clock, read_file, read_file_bytes,
-  remove_file, run_command, write_file,
+  CommandResult, check_all_or_nothing, check_concurrent, move_clock, power_loss, read_file,
+  read_file_bytes, remove_file, run_command, write_file,
 }
 
 // Runs a scene on a machine whose ledger, in the folder "room", has a string A of three jars.
@@ -1445,5 +1445,74 @@ test "a move and another command at once act as if one ran after the other" with
       "room export",
     )
     check_concurrent(move_round, second, reads: ["room export"])
+  })
+}
+
+// Changes each byte of the ledger's files in turn, apart from those inside a run of equal ones.
+fn expect_no_silent_damage(change: fn(u8) -> u8) {
+  intact = (jars("show"), jars("export"))
+  expect intact.0.exit_code == 0
+  damaged = failure(3, "the ledger can't be opened: the journal is damaged")
+  for file in log_files {
+    whole = read_file_bytes(file) else panic("a ledger has both files")
+    for at, byte in whole {
+      if whole.get(at - 1) == byte and whole.get(at + 1) == byte { continue }
+      var changed = copy whole
+      changed[at] = change(byte)
+      write_file(file, changed)
+      shown = jars("show")
+      if shown != damaged { expect (shown, jars("export")) == intact }
+    }
+
+    write_file(file, whole)
+  }
+}
+
+// What last made the ledger say "recorded" or "already recorded".
+type LastChange = first_string | swap | repeat | checkpoint | recovery | old_swap | old_repeat
+
+fn LastChange.make(self) {
+  if self is :old_swap | :old_repeat {
+    for (name, contents) in old_ledger { write_file("room/{name}", contents) }
+  } else {
+    expect jars("add-string A 1 --at 2020-01-01T08:00").stdout == "recorded\n"
+  }
+
+  repeated = CommandResult { stdout: "already recorded\n" }
+  match self {
+    :first_string => {}
+    :swap | :repeat | :recovery => {
+      swap = "swap A 1 --at 2020-06-01T10:00"
+      enter(swap)
+      if self is :recovery { power_loss() }
+      if self is not :swap { expect jars(swap) == repeated }
+    }
+    :checkpoint => enter("add-string {"Z".repeat(5000)} 1 --at 2020-01-01T08:00")
+    :old_swap => enter("swap 'A ' 1 --at 2020-06-01T10:00")
+    :old_repeat => expect jars("set-levels 'A ' --warning 250 --failure 400") == repeated
+  }
+}
+
+test "one changed byte leaves the reports as they were, or has the ledger refused as damaged"
+    with scenarios {
+  set_time_limit(120s)
+  scenarios.run(main, autostart: false, settings: ["TZ=UTC"], () => {
+    each(LastChange.all).make()
+    if each(false, true) { power_loss() }
+    expect_no_silent_damage(byte => byte ^ 1)
+
+    // A zero looks like a write that was lost, and a line break like the end of a record.
+    for other in "\u{0}\n".bytes { expect_no_silent_damage(_ => other) }
+  })
+}
+
+test "a change that's run again after any failure is as safe from damage as any other"
+    with scenarios {
+  set_time_limit(120s)
+  with_ledger(() => {
+    simulate(() => { _ = run_command(Write.swap.arguments) })
+    expect run_command(Write.swap.arguments).exit_code == 0
+    power_loss()
+    expect_no_silent_damage(byte => byte ^ 1)
   })
 }
