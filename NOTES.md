@@ -33,6 +33,9 @@
     other reading's time or value changes.
 17. After a refusal, a crash or a flat battery, the whole round is at its old time or the whole round
     is at its new one.
+18. One changed byte in a ledger's files either leaves every report as it was, or has the ledger refused
+    as damaged. That covers every change that was reported as "recorded" or "already recorded", and an
+    older ledger from its next such change on.
 
 ## Other rules
 - Times are to the minute, in the computer's zone unless they have an offset. A local time that the
@@ -60,6 +63,8 @@
   is refused, along with the rest of its round.
 - A repeated change prints "already recorded" and exits with 0. A repeated `strike`, `strike-swap` or
   `move-round` is refused, since it can't be told from one with a mistyped time.
+- If the disk fails after a change is written but before it's sealed, the command exits with 3, and
+  says to run it again. That seals it, even if it's then refused as a repeated strike or move.
 - A round that's entered in order is refused unless it has exactly one entry for each position.
 - Drift is rounded toward zero. A drift that equals a level counts as past it.
 - A fall in resistance is shown, as a negative drift, but isn't flagged.

@@ -98,7 +98,7 @@ staying at its new one. So mend the file too, or check the counts of a dry run f
 
 An export doesn't list the strings or their levels. To rebuild a ledger from one, enter those first.
 Names are written as they are, so a spreadsheet may take one that begins with `=` for a formula. A build
-from before `import` may refuse to open a ledger once it's been used there.
+from before `import` may refuse to open any ledger that this one has changed.
 
 **An export may not read back exactly for dates when the computer's zone was offset by part of a minute,**
 as Liberia's was until 1972. The offset is written without its seconds, so such a time can come back as
@@ -202,13 +202,14 @@ these rules apply.
   the string and position that each row names. Writing out its other cells is only tested.
 
 **Saving.** The ledger's files hold a log of its changes. Now and then the log is replaced by a checkpoint,
-which is a list of changes that rebuilds the ledger. These rules cover what's handed to the log, and not
-how the log keeps it on disk.
+which is a list of changes that rebuilds the ledger. Each command's changes are followed by a seal, an
+empty record that tells damage to them from an interrupted write. These rules cover what's handed to the
+log, and not how the log keeps it on disk.
 - A command saves its changes as one record, and only once all of them have been accepted. The record's
   bytes read back as the same changes.
-- A command only prints "recorded" once the log has taken that record.
-- Nothing else is written but a checkpoint, the folder and the log's own upkeep. A report, an export or
-  a dry run writes nothing.
+- A command only prints "recorded" once the log has taken that record, and then a seal.
+- Nothing else is written but seals, a checkpoint, the folder and the log's own upkeep. A report, an
+  export or a dry run writes nothing.
 - A checkpoint's changes rebuild every string with the same levels, and every position with the same
   jars and readings. That all of them reach the log is only tested.
 
@@ -217,6 +218,8 @@ how the log keeps it on disk.
   kind of change, and of a checkpoint that's set off by a round, a swap, a `strike-swap`, a move or an
   import. Commands are also run at the same time, during a checkpoint too, and on a log that's damaged
   or has lost a file.
+- That one changed byte is refused or does no harm, and that a repeat seals a log that lacks its seal.
+  Bytes all through both files are changed, in new and older ledgers, and after checkpoints and crashes.
 - Reading the other arguments and times, and passing them to the proved rules. That includes refusing
   a time that's in the future or lacks a digit, and a new name with white space at an end.
 - Reading a file's rows and passing them to the proved rules, the line in a message, the counts, and
@@ -229,7 +232,10 @@ how the log keeps it on disk.
 - What `show`, `history` and `export` list, which is compared with a plain model, and the reports' totals.
 
 ## What's checked at run time
-Each saved change is checked again by the same rules whenever the ledger is loaded. A damaged log is
-refused, **unless the damage is at its end.** One that has lost its end, as in a copy that was cut short,
-reads as an earlier ledger, with no warning. So, at times, does one whose last change is damaged (see
-REVIEWS.md).
+Each saved change is checked again by the same rules whenever the ledger is loaded. One changed byte
+either does no harm, or has the ledger refused as damaged. In these cases, though, **a ledger can read as
+an earlier one, with no warning:**
+- It has lost its end, as in a copy that was cut short, or wider damage takes in both its last change and
+  that change's seal.
+- Its last change is damaged and has no seal yet, because an earlier version made it, or its command was
+  interrupted. The next "recorded" or "already recorded" seals it, as does running that command again.

@@ -621,7 +621,7 @@ test "whatever fails during a checkpoint, no history is lost" with scenarios {
 // due. The next test fails if a change to the log's layout has made the padding wrong.
 fn fill_log_to_the_brink() {
   enter_rounds()
-  enter("add-string {"Z".repeat(3815)} 1 --at 2020-01-01T08:00")
+  enter("add-string {"Z".repeat(3700)} 1 --at 2020-01-01T08:00")
   expect not has_checkpoint()
 }
 
@@ -678,7 +678,9 @@ test "whatever fails, a swap is struck whole or not at all, and no other with it
   with_ledger(() => {
     enter_rounds()
     enter_two_swaps()
-    check_all_or_nothing(strike_swap, reads: reads)
+
+    // This log ends at the edge of a sector, so it's moved to the other file, as after a crash.
+    check_all_or_nothing(strike_swap, reads: reads, ignored_files: log_files)
   })
 }
 
@@ -695,7 +697,7 @@ test "a swap that's struck during another command acts as if one ran after the o
 // As `fill_log_to_the_brink`, for `strike_swap`.
 fn fill_log_with_swaps_to_the_brink() {
   enter_two_swaps()
-  enter("add-string {"Z".repeat(3900)} 1 --at 2020-01-01T08:00")
+  enter("add-string {"Z".repeat(3800)} 1 --at 2020-01-01T08:00")
   expect not has_checkpoint()
 }
 
@@ -1388,7 +1390,7 @@ fn prepare_move(is_log_full: Bool) {
   enter("swap A 3 --at 2020-06-01T10:00")
   enter("round A --at 2020-07-01T09:00 3700 - 4100")
   if is_log_full {
-    enter("add-string {"Z".repeat(3885)} 1 --at 2020-01-01T08:00")
+    enter("add-string {"Z".repeat(3785)} 1 --at 2020-01-01T08:00")
   }
 
   expect not has_checkpoint()
@@ -1510,9 +1512,28 @@ test "a change that's run again after any failure is as safe from damage as any 
     with scenarios {
   set_time_limit(120s)
   with_ledger(() => {
-    simulate(() => { _ = run_command(Write.swap.arguments) })
-    expect run_command(Write.swap.arguments).exit_code == 0
+    enter("round A --at 2020-03-01T09:00 1=3000")
+    write = each(Write.swap, Write.strike)
+    simulate(() => { _ = run_command(write.arguments) })
+    again = run_command(write.arguments)
+    if again.exit_code != 0 {
+      // The log may say first that it dropped a torn write.
+      expect write is :strike and again.exit_code == 1
+      expect again.stderr.ends_with("jars: position 1 has no reading at that time\n")
+    }
+
     power_loss()
     expect_no_silent_damage(byte => byte ^ 1)
+  })
+}
+
+test "a repeat or a refusal adds nothing to a ledger, even just after a checkpoint" with scenarios {
+  with_ledger(() => {
+    added = "add-string {"Z".repeat(each(1, 5000))} 1 --at 2020-01-01T08:00"
+    enter(added)
+    before = log_contents()
+    expect jars(added) == CommandResult { stdout: "already recorded\n" }
+    expect jars("swap B 1 --at 2020-03-01T10:00").exit_code == 1
+    expect log_contents() == before
   })
 }

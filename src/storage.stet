@@ -10,6 +10,10 @@ const log_name = "ledger"
 // A ledger grows slowly, so at the log's usual 4 MiB it would go years without a checkpoint.
 const min_checkpoint_bytes = 4096
 
+// The log takes damage to its last record for an interrupted write, and drops that record. So the
+// last one is a seal, which holds no changes, and is only written once those before it are on disk.
+const seal: List<u8> = encode([])
+
 pub type Problem =
   | no_ledger
   | unreadable(Text)
@@ -43,15 +47,22 @@ pub fn load(folder: Path) -> Ledger {
 // Only a new string can start a ledger.
 pub fn save(folder: Path, changes: List<Change>) -> List<Outcome> {
   // The changes are a single record, which is only written once the ledger has accepted them all.
-  claim wal.BlockingLog.append.calls.size <= 1
   claim before wal.BlockingLog.append(_, record) {
-    last Ledger.apply_all(_, applied) returned outcomes
-      and identical(applied, changes)
-      and is_any_new(outcomes)
-      and record == encode(changes)
+    record == seal
+      or (last Ledger.apply_all(_, applied) returned outcomes
+        and identical(applied, changes)
+        and is_any_new(outcomes)
+        and record == encode(changes)
+        and wal.BlockingLog.append never failed
+        and every wal.BlockingLog.append(_, earlier) returned _ { earlier == seal })
   }
 
-  claim if succeeds and is_any_new(result) { wal.BlockingLog.append returned _ }
+  claim if succeeds and is_any_new(result) { has_appended(encode(changes)) }
+
+  // A change is only reported once a seal follows it.
+  claim if succeeds and is_any_new(result) {
+    last wal.BlockingLog.append(_, record) returned _ and record == seal
+  }
 
   // The answer is the ledger's own, and isn't given from a log that a power cut could still undo.
   claim if succeeds {
@@ -61,7 +72,7 @@ pub fn save(folder: Path, changes: List<Change>) -> List<Outcome> {
   claim if succeeds { wal.BlockingLog.repair returned true }
 
   // A checkpoint can't save a change that was refused, or that the log didn't take.
-  claim before wal.BlockingLog.checkpoint_if_due(_, _) { wal.BlockingLog.append returned _ }
+  claim before wal.BlockingLog.checkpoint_if_due(_, _) { has_appended(encode(changes)) }
 
   claim before wal.open_blocking(_, _, _) { io.lock returned _ }
   claim never uses files except [
@@ -82,8 +93,11 @@ pub fn save(folder: Path, changes: List<Change>) -> List<Outcome> {
 
   // The log has a lock of its own, but that refuses a second run where this one makes it wait.
   _lock = io.lock("{folder}/") catch e { fail Problem.not_saved("{e}") }
-  var ledger = Ledger()
-  var log = wal.open_blocking(folder, log_name, record => replay(edit ledger, record)) catch e {
+  var ledger = Ledger(), last_record = List<u8>()
+  var log = wal.open_blocking(folder, log_name, record => {
+    last_record = record
+    replay(edit ledger, record)
+  }) catch e {
     fail Problem.unreadable(e.operator_message())
   }
 
@@ -92,18 +106,39 @@ pub fn save(folder: Path, changes: List<Change>) -> List<Outcome> {
     fail Problem.maybe_saved("the log couldn't be recovered after a crash")
   }
 
-  outcomes = ledger.apply_all(changes)
+  record = encode(changes)
+  outcomes = ledger.apply_all(changes) catch refused {
+    // A strike or a move that was interrupted before its seal is refused when it's run again.
+    if last_record == record { append_seal(edit log) }
+    fail refused
+  }
+
   if is_any_new(outcomes) {
-    log.append(encode(changes)) catch e {
+    log.append(record) catch e {
       reason = e.operator_message()
       fail if e.had_no_effect() { Problem.not_saved(reason) } else { Problem.maybe_saved(reason) }
     }
 
+    append_seal(edit log)
     log.set_checkpoint_size(min_checkpoint_bytes)
-    log.checkpoint_if_due(put => checkpoint.each_change(ledger, each => put(encode([each]))))
+    log.checkpoint_if_due(put => {
+      checkpoint.each_change(ledger, each => put(encode([each])))
+      put(seal)
+    })
+  } else if last_record != seal {
+    // The ledger is an earlier version's, or its last command was interrupted.
+    append_seal(edit log)
   }
 
   outcomes
+}
+
+spec fn has_appended(record: [u8]) -> Bool {
+  any wal.BlockingLog.append(_, taken) returned _ { taken == record }
+}
+
+fn append_seal(edit log: wal.BlockingLog) {
+  log.append(seal) catch e { fail Problem.maybe_saved(e.operator_message()) }
 }
 
 // A mistyped folder mustn't look like an empty ledger, or become one.
