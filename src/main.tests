@@ -1537,3 +1537,42 @@ test "a repeat or a refusal adds nothing to a ledger, even just after a checkpoi
     expect log_contents() == before
   })
 }
+
+// The new jar in position 1 reads 2500 and then 3900, which would be ok for its predecessor.
+const year_file = """
+  position,time,micro_ohms,Event{" "}
+  1,2026-01-05T09:00+00:00,3500,
+  2,2026-01-05T09:00+00:00,3500,
+  3,2026-01-05T09:00+00:00,3500,
+  1,2026-02-05T09:00+00:00,3500,
+  1,2026-03-05T09:00+00:00,3500,
+  1,2026-04-01T09:00+00:00,,swap
+  1,2026-04-01T10:00+00:00,2500,
+  1,2026-09-01T10:00+00:00,3900,
+
+  """
+
+// Runs a scene on a machine that has imported `year_file`.
+fn with_year(scene: fn()) {
+  scenarios.run(main, autostart: false, settings: ["TZ=UTC"], () => {
+    move_clock(24h * 365 * 5)
+    added = jars("add-string A 3 --at 2026-01-05T08:00+00:00")
+    expect added.exit_code == 0 and added.stdout == "recorded\n"
+    write_file("year.csv", year_file)
+    expect jars("import year.csv --string A") == imported("recorded", 7, 1, 0, 0)
+    scene()
+  })
+}
+
+test "a space in a heading doesn't lose the swaps under it" with scenarios {
+  with_year(() => {
+    expect_report(
+      "flags",
+      """
+        string  position  measured                baseline  latest  drift  flag
+        A              1  2026-09-01T10:00+00:00     ~2500    3900   +560  failure
+        3 jars: 1 failure, 0 warning, 2 ok, 0 not measured
+        """,
+    )
+  })
+}
