@@ -73,15 +73,16 @@
 - A string's present levels apply to all of its readings, including those of retired jars.
 - A string starts with a jar in each position, all installed at once. It has at most 65,535 positions,
   so that a mistyped count can't fill memory.
-- White space, which a new name can't begin or end with, is what Unicode calls that. So it includes the
-  no-break spaces, but not the characters that have no width, such as U+200B and U+FEFF.
+- White space, which a new name can't begin or end with and a heading is matched without, is what Unicode
+  calls that. So it includes the no-break spaces, but not the characters that have no width, such as
+  U+200B and U+FEFF.
 - `add-string` refuses such a name even as a repeat, in a ledger that already holds it.
 - Only `add-string` starts a ledger. Commands on the same ledger wait for each other.
 - A ledger is two files, ledger.0 and ledger.1. If one is missing, reports are refused, and name it. A
   change puts it back if it was the spare, and is refused if it held the records.
 - A file's rows each need as many cells as its header. A line that holds only spaces isn't blank.
-- A column that `import` reads can't be named twice, though any other can. `reading` and `swap` have to
-  be in lower case.
+- A column that `import` reads can't be named twice, as by `time` and `Time `, though any other can.
+  `reading` and `swap` have to be in lower case.
 - Milliohms are digits, with one to three more after a point. So `.5`, `3.`, `3.5100` and `1e3` are
   refused. A time's seconds go from 00 to 59.
 - A skipped row's other cells aren't checked, so `,,,` or a row with no time and no value is just skipped.

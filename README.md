@@ -72,7 +72,9 @@ The second of those prints:
     recorded
     new readings: 2, new swaps: 0, repeats: 0, skipped: 0
 
-The first line of a file names its columns, in any order and letter case. Others are ignored.
+The first line of a file names its columns, in any order and letter case, with or without white space at
+their ends. Others are ignored, so **swaps under any heading but `event` count as skipped rows,** and the
+new jar's readings go to the old one. Check the counts.
 
 | Column | What it holds |
 |-|-|
@@ -82,7 +84,7 @@ The first line of a file names its columns, in any order and letter case. Others
 | `micro_ohms` or `milliohms` | The reading. Milliohms have up to three decimals. A reading with no value is skipped, and a swap can't have one. |
 | `event`, if you need it | `swap`, or else `reading` or nothing. |
 
-Cells aren't trimmed. The rows may come in any order. They take effect by time, with a minute's swaps
+Other cells aren't trimmed. The rows may come in any order. They take effect by time, with a minute's swaps
 before its readings, under the rules of `round` and `swap`. So a new swap is refused if the ledger
 already has a later reading there: import the oldest file first. One bad row refuses the whole file,
 and the message gives its line. The exit code is 2 if the file is at fault, and 1 if the ledger refuses

@@ -5,6 +5,7 @@ import server/scenarios {
   CommandResult, check_all_or_nothing, check_concurrent, move_clock, power_loss, read_file,
   read_file_bytes, remove_file, run_command, write_file,
 }
+import ./helpers { spaces }
 
 // Runs a scene on a machine whose ledger, in the folder "room", has a string A of three jars.
 fn with_ledger(scene: fn()) {
@@ -83,10 +84,6 @@ test "a stray space doesn't make a second string that looks like the first" with
     expect jars("show") == before
   })
 }
-
-// Unicode's white space, apart from the tabs and line breaks that no name may hold.
-const spaces = " \u{a0}\u{1680}\u{2000}\u{2001}\u{2002}\u{2003}\u{2004}\u{2005}\u{2006}\u{2007}"
-  + "\u{2008}\u{2009}\u{200a}\u{202f}\u{205f}\u{3000}"
 
 test "a new name may have any white space inside it, but none at either end" with scenarios {
   scenarios.run(main, autostart: false, settings: ["TZ=UTC"], () => {

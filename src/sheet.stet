@@ -1,5 +1,6 @@
 // Reads a file of readings and swaps, in comma-separated values, as changes to a ledger.
 import csv
+import unicode
 import zone { Zone }
 import ./battery_string { PositionNumber }
 import ./drift { MicroOhms }
@@ -108,7 +109,7 @@ type Source<T> = cell(Size) | option(T)
 fn read_header(names: [Text], given: Given) -> Header {
   var columns = Map<Column, Size>()
   for index, name in names {
-    column = Column.from_name(name.lower_ascii()) else continue
+    column = Column.from_name(unicode.trim(name).lower_ascii()) else continue
     if columns.has(column) { fail Fault.repeated_column(column) }
     columns[column] = index
   }

@@ -1,4 +1,4 @@
-import ./helpers { day }
+import ./helpers { day, spaces }
 
 // The clock says 10 January 1970.
 fn read(file: [u8], given: Given = Given {}) -> Sheet { parse(file, given, Zone.new_utc(), day(9)) }
@@ -24,12 +24,25 @@ test "an option stands in for a missing column" {
 test "a header needs each thing just once" {
   expect read("position,time,micro_ohms") fails :at_line(1, :missing_column(:string))
   expect read("string,position,micro_ohms") fails :at_line(1, :missing_column(:time))
-  expect read("string, position,time,micro_ohms") fails :at_line(1, :missing_column(:position))
+  expect read("string,pos ition,time,micro_ohms") fails :at_line(1, :missing_column(:position))
   expect read("string,position,time") fails :at_line(1, :not_one_unit)
   expect read("string,position,time,micro_ohms,milliohms") fails :at_line(1, :not_one_unit)
   expect read("string,position,time,micro_ohms,Time") fails :at_line(1, :repeated_column(:time))
   expect read(header, Given { string: "A" }) fails :at_line(1, :column_and_option(:string))
   expect read(header, Given { time: day(1) }) fails :at_line(1, :column_and_option(:time))
+}
+
+test "a heading is matched without any white space at its ends" {
+  space = each("{spaces}\t\r\n".char_list())
+  (before, after) = each(("{space}", ""), ("", "{space}"), (" {space}", "{space} "))
+  rows = "{good_row}A,1,1970-01-03T00:00,swap,\n"
+  for unit in ["micro_ohms", "milliohms"] {
+    names = ["string", "position", "time", "Event", unit]
+    padded = names.map(name => "\"{before}{name}{after}\"").join(",")
+    expect read("{padded}\n{rows}").changes() == read("{names.join(",")}\n{rows}").changes()
+  }
+
+  expect read("time,\"{before}time{after}\"") fails :at_line(1, :repeated_column(:time))
 }
 
 test "rows take effect by time, with a minute's swaps first, and otherwise as they're written" {
