@@ -1573,3 +1573,16 @@ test "a space in a heading doesn't lose the swaps under it" with scenarios {
     )
   })
 }
+
+const swallowed_rows = "check the quotes: a cell has a line break and enough commas to hide a row, as ditto marks (\") cause"
+
+test "ditto marks don't swallow a row, or give its reading to another position" with scenarios {
+  with_year(() => {
+    file = each(
+      "position,micro_ohms,note\n1,3950,clean\n2,3500,\"\n3,5600,\"\n",
+      "position,note,micro_ohms\n1,clean,3950\n2,\",3500\n3,\",5600\n",
+    )
+    options = "--string A --at 2026-10-05T09:00+00:00"
+    expect_refused(file, options, failure(2, "line 3: {swallowed_rows}"))
+  })
+}
