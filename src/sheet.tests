@@ -107,6 +107,45 @@ test "lines are counted through blank ones, and through the breaks in a quoted c
   expect read(file, Given { string: "A", time: day(1) }).rows.map(row => row.line) == [4, 6]
 }
 
+table Note | cell: Str {
+  blank    | ""
+  word     | "clean"
+  ditto    | `"`
+  quoted   | `"wet, cracked"`
+}
+
+type NoteColumn = Int where 0 <= it <= 2
+
+// A file that's written by hand has a row on each line, and its heading may be a ditto mark too.
+test "whatever its notes are, each line of a file is read as its own row, or the file is refused" (
+  lines: [(Note, u16?); 4],
+  heading: Note,
+  column: NoteColumn,
+  has_returns: Bool,
+) {
+  var file = "", expected = Sheet { rows: [], skipped: 0 }
+  for index in 0..=lines.size {
+    (note, value) = if index == 0 { (heading, none) } else { lines[index - 1] }
+    var cells: List<Text> = if index == 0 { ["position", "micro_ohms"] } else { ["{index}", ""] }
+    if value is some(number) {
+      cells[1] = "{Int(number) + 1}"
+      expected.rows.push(Row { ..row_at(index + 1, 1, :reading(Int(number) + 1)), position: index })
+    } else if index > 0 {
+      expected.skipped += 1
+    }
+
+    cells.insert(column, note.cell)
+    file.add(cells.join(",") + if has_returns { "\r\n" } else { "\n" })
+  }
+
+  sheet = read(file, Given { string: "A", time: day(1) }) catch _ {
+    expect heading is :ditto or lines.any(line => line.0 is :ditto) or expected.rows.is_empty()
+    return
+  }
+
+  expect sheet == expected
+}
+
 test "any damage to a file is read or refused, without a panic" (at: u8, damage: List<u8>) {
   file = "{header}{good_row}\"A\",1,1970-01-03 00:00:15+01:00,swap,\r\n".bytes
   cut = Int(at) % file.size
