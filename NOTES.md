@@ -85,7 +85,10 @@
   `reading` and `swap` have to be in lower case.
 - Milliohms are digits, with one to three more after a point. So `.5`, `3.`, `3.5100` and `1e3` are
   refused. A time's seconds go from 00 to 59.
-- A skipped row's other cells aren't checked, so `,,,` or a row with no time and no value is just skipped.
+- A skipped row's string, position and time aren't checked, so `,,,` or a row with no time and no value
+  is just skipped.
+- An ignored column's heading is checked for a hidden row like its other cells. A carriage return on its
+  own counts as a line break there.
 - A file with a header and no rows is refused like one whose rows are all skipped. That includes the
   export of a ledger with no readings or swaps.
 - A file is checked in full before the ledger is opened: first that it's UTF-8, and then line by line.

@@ -90,6 +90,12 @@ already has a later reading there: import the oldest file first. One bad row ref
 and the message gives its line. The exit code is 2 if the file is at fault, and 1 if the ledger refuses
 a row, as when two rows disagree.
 
+**Don't write `"` as a ditto mark.** Two of them quote all that lies between, and would hide a row. So a
+file is refused if a cell of an ignored column, even in a skipped row, has a line break and at least as
+many commas as separate the header's columns. Any other quoted cell is taken as it stands. So ditto marks
+can still hide a row if they're spread over several ignored columns, or if they're in a column that's read
+and the row that they make has no value, and is skipped.
+
 **Importing an old file again brings back whatever was struck since.** Rows that the ledger still holds
 are only repeats, but a struck one is new again. If it no longer fits, as when its reading was replaced
 by another, the file is refused. A round that was moved comes back at the file's time too, as well as

@@ -46,6 +46,7 @@ fn sheet_fault(fault: Fault, local: Zone) -> Text {
     :not_one_unit => "there has to be a micro_ohms column or a milliohms column, but not both"
     :wrong_cell_count(found, expected) =>
       "expected a cell for each of {expected} columns, but got {found}"
+    :hidden_row => "check the quotes: a cell has a line break and enough commas to hide a row, as ditto marks (\") cause"
     :bad_name => "a string's name can't be blank, or hold control characters"
     :bad_position(cell) => "\"{cell}\" isn't a position from 1 to 65535"
     :bad_time(cell, problem) => "\"{cell}\" {problem.message}"

@@ -31,6 +31,7 @@ pub type Fault =
   | column_and_option(Column)
   | not_one_unit
   | wrong_cell_count(found: Size, expected: Size)
+  | hidden_row
   | bad_name
   | bad_position(Text)
   | bad_time(Text, times.Problem)
@@ -102,17 +103,24 @@ data Header {
   event: Size?,
   value: Size,
   unit: Unit,
+  ignored: List<Size>,
 }
 
 type Source<T> = cell(Size) | option(T)
 
 fn read_header(names: [Text], given: Given) -> Header {
-  var columns = Map<Column, Size>()
+  var columns = Map<Column, Size>(), ignored = List<Size>()
   for index, name in names {
-    column = Column.from_name(unicode.trim(name).lower_ascii()) else continue
+    column = Column.from_name(unicode.trim(name).lower_ascii()) else {
+      ignored.push(index)
+      continue
+    }
+
     if columns.has(column) { fail Fault.repeated_column(column) }
     columns[column] = index
   }
+
+  if hides_row(names, ignored) { fail Fault.hidden_row }
 
   string = source(columns, :string, given.string)
   position = columns.get(:position) else fail Fault.missing_column(:position)
@@ -123,7 +131,16 @@ fn read_header(names: [Text], given: Given) -> Header {
     else => fail Fault.not_one_unit
   }
 
-  Header { size: names.size, string, position, time, event: columns.get(:event), value, unit }
+  event = columns.get(:event)
+  Header { size: names.size, string, position, time, event, value, unit, ignored }
+}
+
+// Two ditto marks in a column read as one quoted cell, with a line break and a whole row's commas.
+fn hides_row(cells: [Text], ignored: [Size]) -> Bool {
+  ignored.any(index => {
+    cell = cells[index]
+    (cell.has('\n') or cell.has('\r')) and cell.count(",") >= cells.size - 1
+  })
 }
 
 fn source<T: Copy>(columns: Map<Column, Size>, column: Column, option: T?) -> Source<T> {
@@ -135,10 +152,11 @@ fn source<T: Copy>(columns: Map<Column, Size>, column: Column, option: T?) -> So
   }
 }
 
-// Returns none for a reading with no value, whatever its other cells hold.
+// Returns none for a reading with no value, without reading its string, position or time.
 fn Header.read_row(self, cells: [Text], line: Size, local: Zone, now: Moment) -> Row? {
   // One cell too few or too many would shift the later ones to other columns.
   if cells.size != @size { fail Fault.wrong_cell_count(cells.size, @size) }
+  if hides_row(cells, @ignored) { fail Fault.hidden_row }
 
   event =
     try read_event(if @event is some(index) { cells[index] } else { "" }, cells[@value], @unit)

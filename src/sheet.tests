@@ -107,6 +107,24 @@ test "lines are counted through blank ones, and through the breaks in a quoted c
   expect read(file, Given { string: "A", time: day(1) }).rows.map(row => row.line) == [4, 6]
 }
 
+test "an ignored cell is refused just if it has a line break and as many commas as the header" {
+  line_break = each("", "\n", "\r\n", "\r")
+  commas = each(0..=4)
+  value = each("3500", "")
+  file = "position,micro_ohms,note,\n1,3500,,\n2,{value},,\"a{line_break}{",".repeat(commas)}\"\n"
+  given = Given { string: "A", time: day(1) }
+  if line_break != "" and commas >= 3 {
+    expect read(file, given) fails :at_line(3, :hidden_row)
+  } else {
+    expect read(file, given).rows.size == if value == "" { 1 } else { 2 }
+  }
+}
+
+test "a ditto mark in the header doesn't swallow the first row" {
+  file = "position,micro_ohms,\"\n1,5600,\"\n2,3500,\n"
+  expect read(file, Given { string: "A", time: day(1) }) fails :at_line(1, :hidden_row)
+}
+
 table Note | cell: Str {
   blank    | ""
   word     | "clean"
