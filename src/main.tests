@@ -1586,3 +1586,42 @@ test "ditto marks don't swallow a row, or give its reading to another position" 
     expect_refused(file, options, failure(2, "line 3: {swallowed_rows}"))
   })
 }
+
+test "the old jar's last reading doesn't become the new jar's baseline" with scenarios {
+  with_year(() => {
+    file = """
+      position,time,micro_ohms,event
+      2,2026-11-02 09:03:50+00:00,,swap
+      2,2026-11-02 09:03:10+00:00,5600,
+      """
+    reason =
+      "the reading is earlier than its position's swap in the same minute, and would go to the"
+        + " new jar. Give it the minute before"
+    expect_refused(file, "--string A", failure(2, "line 3: {reason}"))
+  })
+}
+
+test "a reading in its swap's second is the new jar's, and an ordinary note is still read"
+    with scenarios {
+  with_year(() => {
+    file = """
+      position, time ,micro_ohms,event,note
+      2,2026-11-02 09:03:50+00:00,,swap,"bulging, cracked, wet,
+      and sent back"
+      2,2026-11-02 09:03:50+00:00,2900,,"one, two, three, four, five"
+      3,2026-11-02 09:03:10+00:00,4200,,
+      """
+    write_file("fine.csv", file)
+    expect_report(
+      "import fine.csv --string A --dry-run",
+      """
+        not saved
+        new readings: 2, new swaps: 1, repeats: 0, skipped: 0
+        string  position  measured                baseline  latest  drift  flag
+        A              1  2026-09-01T10:00+00:00     ~2500    3900   +560  failure
+        A              3  2026-11-02T09:03+00:00     ~3500    4200   +200  warning
+        3 jars: 1 failure, 1 warning, 1 ok, 0 not measured
+        """,
+    )
+  })
+}
