@@ -6,14 +6,21 @@ import ./battery_string { PositionNumber }
 import ./drift { MicroOhms }
 import ./jar { Reading }
 import ./ledger { Action, Change, Name }
-import ./times
+import ./times { Second }
 import ./units { Unit }
 
 // What the command line gives in place of a column.
 pub data Given { string: Name? = none, time: Moment? = none }
 
-// `line` is where the row starts in its file.
-pub data Row { line: Size, string: Name, position: PositionNumber, time: Moment, event: Event }
+pub data Row {
+  line: Size,  // where the row starts in its file
+  string: Name,
+  position: PositionNumber,
+  time: Moment,  // the minute, which is all that a ledger keeps
+  second: Second,
+  event: Event,
+}
+
 pub type Event = swap | reading(MicroOhms)
 
 // The rows are in the order that they take effect. `skipped` counts the readings with no value.
@@ -43,6 +50,9 @@ pub type Fault =
 // Reads and checks the whole file. None of this depends on what a ledger holds.
 pub fn parse(file: [u8], given: Given, local: Zone, now: Moment) -> Sheet {
   claim if succeeds { is_in_time_order(result.rows) }
+  claim if succeeds {
+    every row in result.rows { not row.is_early(result.rows) }
+  }
 
   text = file.utf8() else fail Problem.at_line(first_line_not_utf8(file), :not_utf8)
 
@@ -91,6 +101,17 @@ spec fn is_in_time_order(rows: [Row]) -> Bool {
         or (rows[earlier].time == rows[later].time
           and (rows[earlier].event is :swap or rows[later].event is not :swap))
     }
+  }
+}
+
+// True of a reading that the ledger would give to a jar which the rows say wasn't installed yet.
+spec fn Row.is_early(self, rows: [Row]) -> Bool {
+  @event is :reading(_) and any swap in rows {
+    swap.event is :swap
+      and swap.string == @string
+      and swap.position == @position
+      and swap.time <= @time
+      and @time + 1s * @second < swap.time + 1s * swap.second
   }
 }
 
@@ -166,15 +187,15 @@ fn Header.read_row(self, cells: [Text], line: Size, local: Zone, now: Moment) ->
   }
 
   position = read_position(cells[@position]) else fail Fault.bad_position(cells[@position])
-  time = match @time {
-    :option(moment) => moment
+  (time, second) = match @time {
+    :option(moment) => (moment, 0)
     :cell(index) => times.parse_cell(cells[index], local) catch e {
       fail Fault.bad_time(cells[index], e)
     }
   }
 
   if time > now { fail Fault.in_the_future(now) }
-  Row { line, string, position, time, event }
+  Row { line, string, position, time, second, event }
 }
 
 fn read_event(kind: Str, value: Str, unit: Unit) -> Event? {

@@ -6,14 +6,14 @@ fn read(file: [u8], given: Given = Given {}) -> Sheet { parse(file, given, Zone.
 const header = "string,position,time,event,micro_ohms\n"
 const good_row = "A,1,1970-01-02T00:00,,3500\n"
 
-fn row_at(line: Size, on: Int, event: Event) -> Row {
-  Row { line, string: "A", position: 1, time: day(on), event }
+fn row_at(line: Size, on: Int, event: Event, second: Second = 0) -> Row {
+  Row { line, string: "A", position: 1, time: day(on), second, event }
 }
 
 test "columns come in any order and case, and others are ignored even if they're repeated" {
   file =
     "\u{feff}Note,MilliOhms,TIME,note,,Position,Note,String\r\nx,3.51,1970-01-02 00:00:59,,,1,,A"
-  expect read(file) == Sheet { rows: [row_at(2, 1, :reading(3510))], skipped: 0 }
+  expect read(file) == Sheet { rows: [row_at(2, 1, :reading(3510), 59)], skipped: 0 }
 }
 
 test "an option stands in for a missing column" {
@@ -55,9 +55,9 @@ test "rows take effect by time, with a minute's swaps first, and otherwise as th
     """
   expect read(file).rows == [
     row_at(6, 1, :reading(3000)),
-    row_at(4, 2, :swap),
-    row_at(2, 2, :reading(3002)),
-    row_at(3, 2, :reading(3001)),
+    row_at(4, 2, :swap, 50),
+    row_at(2, 2, :reading(3002), 10),
+    row_at(3, 2, :reading(3001), 5),
     row_at(5, 2, :reading(3003)),
   ]
 }
@@ -99,7 +99,7 @@ test "one bad row refuses the file, and its line is given" {
 }
 
 test "a row in the clock's own minute isn't in the future" {
-  expect read("{header}A,1,1970-01-10T00:00:59,swap,").rows == [row_at(2, 9, :swap)]
+  expect read("{header}A,1,1970-01-10T00:00:59,swap,").rows == [row_at(2, 9, :swap, 59)]
 }
 
 test "lines are counted through blank ones, and through the breaks in a quoted cell" {

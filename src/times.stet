@@ -21,14 +21,22 @@ pub fn parse(text: Str, local: Zone) -> Moment {
   }
 }
 
-// Reads a time in a file, where it may also have a space for the T, and seconds, which are dropped.
-pub fn parse_cell(cell: Str, local: Zone) -> Moment {
+pub type Second = Int where 0 <= it <= 59
+
+// Reads a time in a file, where it may also have a space for the T, and seconds. Returns its minute,
+// and the second within that.
+pub fn parse_cell(cell: Str, local: Zone) -> (Moment, Second) {
   if not has_every_digit(cell) { fail Problem.malformed }
 
   separator = if cell[10] == ' ' { "T" } else { cell[10..11] }
   rest = cell[16..]
-  offset = if rest.bytes is [':', '0'..='5', '0'..='9', ..] { rest[3..] } else { rest }
-  parse("{cell[..10]}{separator}{cell[11..16]}{offset}", local)
+  (second, offset) = if rest.bytes is [':', '0'..='5', '0'..='9', ..] {
+    (Int(rest[1] - '0') * 10 + Int(rest[2] - '0'), rest[3..])
+  } else {
+    (0, rest)
+  }
+
+  (parse("{cell[..10]}{separator}{cell[11..16]}{offset}", local), second)
 }
 
 // `zone.parse` lets a field be short or begin with a space, and would read 09:3 as 09:03.

@@ -61,13 +61,16 @@ test "a time is read as it's written, and one slip in it never makes another tim
 
 test "a time in a file may have a space for the T, and seconds, which never round it up" (
   minutes: u32,
+  second: Second,
   offset: Offset,
 ) {
   utc = Zone.new_utc()
   moment = Moment.epoch() + 1m * Int(minutes / 2)
-  for pattern in ["%FT%H:%M", "%F %H:%M", "%FT%H:%M:00", "%F %H:%M:59"] {
-    cell = "{utc.format(pattern, moment)}{offset.suffix}"
-    expect parse_cell(cell, utc) == moment - 1m * offset.minutes
+  for pattern in ["%FT%H:%M", "%F %H:%M"] {
+    for (seconds, read) in [("", 0), (":00", 0), (":59", 59), (":{second.zero_pad(2)}", second)] {
+      cell = "{utc.format(pattern, moment)}{seconds}{offset.suffix}"
+      expect parse_cell(cell, utc) == (moment - 1m * offset.minutes, read)
+    }
   }
 }
 
