@@ -36,6 +36,7 @@
 18. One changed byte in a ledger's files either leaves every report as it was, or has the ledger refused
     as damaged. That covers every change that was reported as "recorded" or "already recorded", and an
     older ledger from its next such change on.
+19. An import never gives a reading to a jar that its own file says wasn't installed yet.
 
 ## Other rules
 - Times are to the minute, in the computer's zone unless they have an offset. A local time that the
@@ -44,7 +45,8 @@
   a digit. An offset is written as `Z`, `+01`, `+0100` or `+01:00`.
 - A new string, a round, a swap or a move's `--to` that's later than the computer's clock is refused.
   A move's `--from` may be later, as a strike's time may.
-- A reading taken in the very minute of a swap is the new jar's.
+- A reading taken in the very minute of a swap is the new jar's. If a file swaps a position twice in one
+  minute, that's one swap, and the file's readings there can't come before the later of the two.
 - Rounds may be entered in any order. A jar's first and latest readings go by when they were taken.
   Reports never depend on the order of entry, so a reading that's entered late may lower a flag. Rules
   7 and 8 are about a reading that was taken after all of the jar's others.
@@ -91,8 +93,9 @@
   own counts as a line break there.
 - A file with a header and no rows is refused like one whose rows are all skipped. That includes the
   export of a ledger with no readings or swaps.
-- A file is checked in full before the ledger is opened: first that it's UTF-8, and then line by line.
-  Of the rows that the ledger refuses, the earliest in time is reported, and of two that disagree, the
-  later in the file. A row that runs over several lines goes by its first.
+- A file is checked in full before the ledger is opened: first that it's UTF-8, then line by line, and
+  then for a reading before a swap in its minute. Of the rows that the ledger refuses, the earliest in
+  time is reported, and of two that disagree, the later in the file. A row that runs over several lines
+  goes by its first.
 - A dry run prints "not saved" even if nothing is new, and the flags of every string, even with
   `--string`. It needs both of the ledger's files, as a report does.

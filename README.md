@@ -80,7 +80,7 @@ new jar's readings go to the old one. Check the counts.
 |-|-|
 | `string` | A string that exists already. If there's no such column, give `--string NAME`. |
 | `position` | The position's number. |
-| `time` | A time as for `--at`, which may have a space for the T, and seconds, which are dropped. If there's no such column, give `--at TIME`. |
+| `time` | A time as for `--at`, which may have a space for the T, and seconds, which aren't kept. If there's no such column, give `--at TIME`. |
 | `micro_ohms` or `milliohms` | The reading. Milliohms have up to three decimals. A reading with no value is skipped, and a swap can't have one. |
 | `event`, if you need it | `swap`, or else `reading` or nothing. |
 
@@ -89,6 +89,12 @@ before its readings, under the rules of `round` and `swap`. So a new swap is ref
 already has a later reading there: import the oldest file first. One bad row refuses the whole file,
 and the message gives its line. The exit code is 2 if the file is at fault, and 1 if the ledger refuses
 a row, as when two rows disagree.
+
+A ledger keeps whole minutes, and a reading in a swap's minute is the new jar's. So a file is refused if a
+reading is earlier than a swap of the same string and position within one minute. A time with no seconds
+counts as 00. Give the old jar's reading the minute before, or the new jar's the time of its swap.
+**Seconds are only compared within one file.** If the swap is typed, or comes from another file, a reading
+in its minute is the new jar's, whatever its seconds.
 
 **Don't write `"` as a ditto mark.** Two of them quote all that lies between, and would hide a row. So a
 file is refused if a cell of an ignored column, even in a skipped row, has a line break and at least as
@@ -196,6 +202,9 @@ these rules apply.
 - Afterwards each position has the readings and swaps that it had, and those of the rows, and no others,
   whatever their order. The strings and their levels stay. Importing the same rows again is accepted,
   and records nothing.
+- No reading of an accepted file takes effect after a swap of its position that the file puts later, to
+  the second. The check finds the first such reading in the file, and nothing if there's none. Reading
+  the seconds is only tested.
 - A value in milliohms that's accepted is converted exactly. Which are accepted is only tested.
 
 **Drift and flags.**

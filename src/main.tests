@@ -1594,9 +1594,7 @@ test "the old jar's last reading doesn't become the new jar's baseline" with sce
       2,2026-11-02 09:03:50+00:00,,swap
       2,2026-11-02 09:03:10+00:00,5600,
       """
-    reason =
-      "the reading is earlier than its position's swap in the same minute, and would go to the"
-        + " new jar. Give it the minute before"
+    reason = "the reading is earlier than its position's swap in the same minute, so it would go to the new jar"
     expect_refused(file, "--string A", failure(2, "line 3: {reason}"))
   })
 }

@@ -55,6 +55,7 @@ fn sheet_fault(fault: Fault, local: Zone) -> Text {
     :bad_event(cell) => "\"{cell}\" isn't an event: write reading, swap or nothing"
     :bad_reading(cell, unit) => "\"{cell}\" isn't a reading in {unit.example}"
     :swap_with_value => "a swap can't have a value, so give the reading a row of its own"
+    :reading_before_swap => "the reading is earlier than its position's swap in the same minute, so it would go to the new jar"
   }
 }
 

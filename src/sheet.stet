@@ -46,6 +46,7 @@ pub type Fault =
   | bad_event(Text)
   | bad_reading(Text, Unit)
   | swap_with_value
+  | reading_before_swap
 
 // Reads and checks the whole file. None of this depends on what a ledger holds.
 pub fn parse(file: [u8], given: Given, local: Zone, now: Moment) -> Sheet {
@@ -72,7 +73,9 @@ pub fn parse(file: [u8], given: Given, local: Zone, now: Moment) -> Sheet {
   }
 
   if rows.is_empty() { fail Problem.no_rows }
-  Sheet { rows: in_time_order(rows), skipped }
+  ordered = in_time_order(rows)
+  if first_early_line(ordered) is some(line) { fail Problem.at_line(line, :reading_before_swap) }
+  Sheet { rows: ordered, skipped }
 }
 
 fn first_line_not_utf8(file: [u8]) -> Size {
@@ -103,6 +106,53 @@ spec fn is_in_time_order(rows: [Row]) -> Bool {
     }
   }
 }
+
+// Returns the line of the file's first reading that takes effect after a swap which it came before.
+fn first_early_line(rows: [Row]) -> Size? {
+  proved require is_in_time_order(rows)
+  claim every row in rows {
+    if row.is_early(rows) { result is some(line) and line <= row.line }
+  }
+
+  claim if result is some(line) {
+    any row in rows { row.line == line and row.is_early(rows) }
+  }
+
+  var last_swaps = Map<(Name, PositionNumber), Moment>(), first: Size? = none
+  for at, row in rows {
+    // The map has the exact time of each position's latest swap so far.
+    invariant every i in 0..at {
+      if rows[i].event is :swap {
+        last_swaps.get(rows[i].place()) is some(swapped) and rows[i].exact_time() <= swapped
+      }
+    }
+
+    invariant every place, swapped in last_swaps {
+      any i in 0..at {
+        rows[i].event is :swap and rows[i].place() == place and rows[i].exact_time() == swapped
+      }
+    }
+
+    invariant every i in 0..at {
+      if rows[i].is_early(rows) { first is some(line) and line <= rows[i].line }
+    }
+
+    invariant if first is some(line) {
+      any i in 0..at { rows[i].line == line and rows[i].is_early(rows) }
+    }
+
+    is_before_swap = last_swaps.get(row.place()) is some(swapped) and row.exact_time() < swapped
+    match row.event {
+      :swap => if not is_before_swap { last_swaps[row.place()] = row.exact_time() }
+      :reading(_) => if is_before_swap { first = min(first else row.line, row.line) }
+    }
+  }
+
+  first
+}
+
+fn Row.place(self) -> (Name, PositionNumber) { (@string, @position) }
+fn Row.exact_time(self) -> Moment { @time + 1s * @second }
 
 // True of a reading that the ledger would give to a jar which the rows say wasn't installed yet.
 spec fn Row.is_early(self, rows: [Row]) -> Bool {

@@ -49,17 +49,68 @@ test "rows take effect by time, with a minute's swaps first, and otherwise as th
   file = """
     {header}A,1,1970-01-03T00:00:10,reading,3002
     A,1,1970-01-03T00:00:05,,3001
-    A,1,1970-01-03T00:00:50,swap,
+    A,1,1970-01-03T00:00:00,swap,
     A,1,1970-01-03T23:00+23:00,,3003
     A,1,1970-01-02T00:00,,3000
     """
   expect read(file).rows == [
     row_at(6, 1, :reading(3000)),
-    row_at(4, 2, :swap, 50),
+    row_at(4, 2, :swap),
     row_at(2, 2, :reading(3002), 10),
     row_at(3, 2, :reading(3001), 5),
     row_at(5, 2, :reading(3003)),
   ]
+}
+
+// A row for one of a few positions, minutes and seconds, so that they often meet.
+data Timed { is_swap: Bool, place: Place, is_later: Bool, second: Tick, is_abroad: Bool }
+
+table Place | cells: Str {
+  first     | "A,1"
+  neighbour | "A,2"
+  namesake  | "B,1"
+}
+
+table Tick | suffix: Str | number: Int {
+  unsaid   | ""          | 0
+  zero     | ":00"       | 0
+  next     | ":01"       | 1
+  last     | ":59"       | 59
+}
+
+test "a file is refused at its first reading that's before a swap in its minute, if it has one" (
+  rows: [Timed; 8],
+) {
+  var file: Text = header
+  for row in rows {
+    (hour, offset) = if row.is_abroad { ("10", "+01:00") } else { ("09", "") }
+    time = "1970-01-02 {hour}:0{Int(row.is_later)}{row.second.suffix}{offset}"
+    file += "{row.place.cells},{time},{if row.is_swap { "swap," } else { ",3500" }}\n"
+  }
+
+  early = rows.find_where(
+    row => not row.is_swap
+      and rows.any(
+        other => other.is_swap
+          and (other.place, other.is_later) == (row.place, row.is_later)
+          and row.second.number < other.second.number
+      )
+  )
+  if early is some(index) {
+    expect read(file) fails Problem.at_line(index + 2, :reading_before_swap)
+  } else {
+    expect read(file).rows.size == rows.size
+  }
+}
+
+test "a skipped row may come before a swap in its minute" {
+  expect read("{header}A,1,1970-01-02T00:00:10,,\nA,1,1970-01-02T00:00:50,swap,").skipped == 1
+}
+
+test "a reading can't precede its jar where the zone's minutes start at other moments than UTC's" {
+  liberia = zone.parse_posix("MMT0:44:30") else panic("that's a zone")
+  file = "{header}A,1,1970-01-02 09:47:50Z,swap,\nA,1,1970-01-02 09:03:10,,5600\n"
+  expect parse(file, Given {}, liberia, day(9)) fails :at_line(3, :reading_before_swap)
 }
 
 test "a reading with no value is skipped, and a file needs some other row" {

@@ -23,8 +23,8 @@ pub fn parse(text: Str, local: Zone) -> Moment {
 
 pub type Second = Int where 0 <= it <= 59
 
-// Reads a time in a file, where it may also have a space for the T, and seconds. Returns its minute,
-// and the second within that.
+// Reads a time in a file, where it may also have a space for the T, and seconds. Returns its
+// minute, and the second within that.
 pub fn parse_cell(cell: Str, local: Zone) -> (Moment, Second) {
   if not has_every_digit(cell) { fail Problem.malformed }
 
