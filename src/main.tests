@@ -1623,3 +1623,13 @@ test "a reading in its swap's second is the new jar's, and an ordinary note is s
     )
   })
 }
+
+test "a refused change doesn't leave an empty file in place of the missing records" with scenarios {
+  with_ledger(() => {
+    write_file("copy/ledger.1", "\n{"-".repeat(62)}\n")
+    missing = failure(3, "the ledger can't be opened: its file ledger.0 is missing")
+    expect run_command("copy swap A 1 --at 2020-02-01T09:00+00:00") == missing
+    expect read_file_bytes("copy/ledger.0") is none
+    expect run_command("copy flags") == missing
+  })
+}
