@@ -2,8 +2,8 @@
 import bytes
 import random
 import server/scenarios {
-  CommandResult, check_all_or_nothing, check_concurrent, move_clock, power_loss, read_file,
-  read_file_bytes, remove_file, run_command, write_file,
+  CommandResult, check_all_or_nothing, check_concurrent, main_host, move_clock, power_loss,
+  read_file, read_file_bytes, remove_file, run_command, write_file,
 }
 import ./helpers { spaces }
 
@@ -1631,5 +1631,78 @@ test "a refused change doesn't leave an empty file in place of the missing recor
     expect run_command("copy swap A 1 --at 2020-02-01T09:00+00:00") == missing
     expect read_file_bytes("copy/ledger.0") is none
     expect run_command("copy flags") == missing
+  })
+}
+
+fn every_file() -> Map<Text, List<u8>> { main_host().edit_disk(disk => copy disk.files) }
+
+fn lacks(file: Str) -> CommandResult {
+  failure(3, "the ledger can't be opened: its file {file.trim_prefix("room/")} is missing")
+}
+
+const no_ledger = failure(3, "there's no ledger in that folder (add-string starts one)")
+
+test "no command writes to a ledger that lacks the file with its records" with scenarios {
+  with_ledger(() => {
+    prepare_import(false)
+
+    // A long name sets off a checkpoint, which moves the records to the other file.
+    is_moved = each(false, true)
+    if is_moved {
+      enter("add-string {"Z".repeat(5000)} 1 --at 2020-01-01T08:00")
+    }
+
+    (lost, spare_file) = (log_files[Int(is_moved)], log_files[Int(not is_moved)])
+    remove_file(lost)
+
+    // The spare may have a changed byte too.
+    var spare = read_file_bytes(spare_file) else panic("a ledger has both files")
+    if each(none, 0, 1, 63) is some(at) { spare[at] = '1' }
+    write_file(spare_file, spare)
+
+    before = every_file()
+    others: List<Text> = [
+      strike_swap,
+      move_round,
+      import_rows,
+      "{import_rows} --dry-run",
+      "room flags",
+      "room export",
+    ]
+    for command in Write.all.map(write => write.arguments) + others + reads {
+      expect run_command(command) == lacks(lost)
+      expect every_file() == before
+    }
+  })
+}
+
+test "whatever failed last, a change puts back a lost spare, and writes nothing if the records are lost"
+    with scenarios {
+  set_time_limit(120s)
+  with_ledger(() => {
+    // After a power cut, the log is moved to the other file too.
+    fill_log_to_the_brink()
+    if each(false, true) { power_loss() }
+    simulate(() => { _ = run_command(Write.swap.arguments) })
+
+    intact = jars("export")
+    contents = log_contents().map(file => file else panic("a ledger has both files"))
+    var spares = 0
+    for lost in 0..2 {
+      write_file(log_files[1 - lost], contents[1 - lost])
+      remove_file(log_files[lost])
+      before = every_file()
+      answer = jars("set-levels A --warning 200 --failure 500")
+      if answer.exit_code == 0 {
+        expect jars("export") == intact
+        spares += 1
+      } else {
+        expect answer
+          == if contents[1 - lost].is_empty() { no_ledger } else { lacks(log_files[lost]) }
+        expect every_file() == before
+      }
+    }
+
+    expect spares > 0
   })
 }
