@@ -37,6 +37,7 @@
     as damaged. That covers every change that was reported as "recorded" or "already recorded", and an
     older ledger from its next such change on.
 19. An import never gives a reading to a jar that its own file says wasn't installed yet.
+20. If a ledger lacks the file with its records, no command writes anything.
 
 ## Other rules
 - Times are to the minute, in the computer's zone unless they have an offset. A local time that the
@@ -81,7 +82,8 @@
 - `add-string` refuses such a name even as a repeat, in a ledger that already holds it.
 - Only `add-string` starts a ledger. Commands on the same ledger wait for each other.
 - A ledger is two files, ledger.0 and ledger.1. If one is missing, reports are refused, and name it. A
-  change puts it back if it was the spare, and is refused if it held the records.
+  change puts it back if it was the spare, and is otherwise refused in the same words. An empty file on
+  its own counts as no ledger, since an interrupted first `add-string` leaves that.
 - A file's rows each need as many cells as its header. A line that holds only spaces isn't blank.
 - A column that `import` reads can't be named twice, as by `time` and `Time `, though any other can.
   `reading` and `swap` have to be in lower case.

@@ -49,7 +49,9 @@ The other commands are:
 **After a crash or a flat battery, run the same command again.** The change was saved whole or not at
 all, and it's never recorded twice. To back a ledger up, copy its whole folder while no command is
 running. **A copy that was cut short reads as an earlier ledger,** with no warning, and can leave out a
-failure. So compare the copy's files with the originals before you rely on it.
+failure. So compare the copy's files with the originals before you rely on it. If a copy lacks the file
+with the records, every command names that file, and leaves the folder as it was. But if all that's left
+is an empty file, or none, that counts as no ledger, and `add-string` starts a new one.
 
 The exit code is 1 if the ledger refuses the command, 2 for a bad argument, and 3 if the ledger can't
 be read or written. NOTES.md has the finer rules.
@@ -235,6 +237,8 @@ log, and not how the log keeps it on disk.
   kind of change, and of a checkpoint that's set off by a round, a swap, a `strike-swap`, a move or an
   import. Commands are also run at the same time, during a checkpoint too, and on a log that's damaged
   or has lost a file.
+- That no command writes to a ledger that lacks the file with its records, and that a change puts back a
+  missing spare.
 - That one changed byte is refused or does no harm, and that a repeat seals a log that lacks its seal.
   Bytes all through both files are changed, in new and older ledgers, and after checkpoints and crashes.
 - Reading the other arguments and times, and passing them to the proved rules. That includes refusing

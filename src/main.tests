@@ -1634,10 +1634,13 @@ test "a refused change doesn't leave an empty file in place of the missing recor
   })
 }
 
-fn every_file() -> Map<Text, List<u8>> { main_host().edit_disk(disk => copy disk.files) }
+fn files_in(folder: Str) -> List<(Text, List<u8>)> {
+  files = main_host().edit_disk(disk => disk.files.map((path, contents) => (path, contents)))
+  files.filter(file => file.0.starts_with("{folder}/"))
+}
 
-fn lacks(file: Str) -> CommandResult {
-  failure(3, "the ledger can't be opened: its file {file.trim_prefix("room/")} is missing")
+fn lacks(number: Int) -> CommandResult {
+  failure(3, "the ledger can't be opened: its file ledger.{number} is missing")
 }
 
 const no_ledger = failure(3, "there's no ledger in that folder (add-string starts one)")
@@ -1652,15 +1655,16 @@ test "no command writes to a ledger that lacks the file with its records" with s
       enter("add-string {"Z".repeat(5000)} 1 --at 2020-01-01T08:00")
     }
 
-    (lost, spare_file) = (log_files[Int(is_moved)], log_files[Int(not is_moved)])
-    remove_file(lost)
+    remove_file(log_files[Int(is_moved)])
+    spare_file = log_files[Int(not is_moved)]
 
     // The spare may have a changed byte too.
     var spare = read_file_bytes(spare_file) else panic("a ledger has both files")
     if each(none, 0, 1, 63) is some(at) { spare[at] = '1' }
     write_file(spare_file, spare)
 
-    before = every_file()
+    before = files_in("room")
+    expect before == [(spare_file, spare)]
     others: List<Text> = [
       strike_swap,
       move_round,
@@ -1670,8 +1674,8 @@ test "no command writes to a ledger that lacks the file with its records" with s
       "room export",
     ]
     for command in Write.all.map(write => write.arguments) + others + reads {
-      expect run_command(command) == lacks(lost)
-      expect every_file() == before
+      expect run_command(command) == lacks(Int(is_moved))
+      expect files_in("room") == before
     }
   })
 }
@@ -1686,20 +1690,19 @@ test "whatever failed last, a change puts back a lost spare, and writes nothing 
     simulate(() => { _ = run_command(Write.swap.arguments) })
 
     intact = jars("export")
-    contents = log_contents().map(file => file else panic("a ledger has both files"))
     var spares = 0
-    for lost in 0..2 {
-      write_file(log_files[1 - lost], contents[1 - lost])
-      remove_file(log_files[lost])
-      before = every_file()
-      answer = jars("set-levels A --warning 200 --failure 500")
+    for kept, found in log_contents() {
+      contents = found else panic("a ledger has both files")
+      folder = "copy{kept}"
+      write_file("{folder}/ledger.{kept}", contents)
+      before = files_in(folder)
+      answer = run_command("{folder} set-levels A --warning 200 --failure 500")
       if answer.exit_code == 0 {
-        expect jars("export") == intact
+        expect run_command("{folder} export") == intact
         spares += 1
       } else {
-        expect answer
-          == if contents[1 - lost].is_empty() { no_ledger } else { lacks(log_files[lost]) }
-        expect every_file() == before
+        expect answer == if contents.is_empty() { no_ledger } else { lacks(1 - kept) }
+        expect files_in(folder) == before
       }
     }
 

@@ -85,7 +85,8 @@ pub fn save(folder: Path, changes: List<Change>) -> List<Outcome> {
     wal.BlockingLog.checkpoint_if_due,
   ]
 
-  if changes.any(change => change.action is :add_string(_, _)) {
+  can_start = changes.any(change => change.action is :add_string(_, _))
+  if can_start {
     io.make_folders(folder) catch e { fail Problem.not_saved("{e}") }
   } else {
     require_ledger(folder)
@@ -93,6 +94,14 @@ pub fn save(folder: Path, changes: List<Change>) -> List<Outcome> {
 
   // The log has a lock of its own, but that refuses a second run where this one makes it wait.
   _lock = io.lock("{folder}/") catch e { fail Problem.not_saved("{e}") }
+
+  // Opening the log makes any file that's missing, which is only right for a spare or a new ledger.
+  is_lacking = lacks_records(folder) catch e { fail Problem.unreadable("{e}") }
+  if is_lacking {
+    problem = missing_file_problem(folder)
+    if not (can_start and problem is :no_ledger) { fail problem }
+  }
+
   var ledger = Ledger(), last_record = List<u8>()
   var log = wal.open_blocking(folder, log_name, record => {
     last_record = record
@@ -148,6 +157,23 @@ fn require_ledger(folder: Path) {
   }
 
   if not is_there { fail Problem.no_ledger }
+}
+
+// True if one of the log's files is missing, and the other isn't the one with the records.
+fn lacks_records(folder: Path) -> Bool {
+  match (io.exists("{folder}/{log_name}.0"), io.exists("{folder}/{log_name}.1")) {
+    (true, true) => false
+    (true, false) => not holds_records("{folder}/{log_name}.0")
+    (false, true) => not holds_records("{folder}/{log_name}.1")
+    (false, false) => true
+  }
+}
+
+// `wal` can't read one file alone, so this goes by how the file begins. The one in use starts with
+// line breaks and a checksum's digits, and a spare with dashes, even while a checkpoint fills it.
+fn holds_records(file: Path) -> Bool {
+  start = io.open(file).read_exact(0, 8) else return false
+  start.all(byte => byte == '\n' or byte.is_digit())
 }
 
 // The log is two files, and both are made before either is written. So an empty one on its own is
