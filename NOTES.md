@@ -1,9 +1,9 @@
 # Notes
 
 ## Open questions about the spec
-1. Should `move-round` take a round past a swap? The ticket doesn't say. It does, and by rule 1 each
-   reading goes to the jar that was in its position at `--to`. So a mistyped `--to` can hand a failing
-   reading to a retired jar, which `flags` doesn't list.
+1. Should the check for ditto marks cover the columns that `import` reads, too? The ticket names only the
+   ignored ones. So under `string,position,micro_ohms`, the lines `",2,5600` and `",3,` are one row with
+   no value, and the 5600 is counted as skipped.
 
 ## Rules that must always hold
 1. A reading only ever belongs to the jar that was in its position when it was taken.
