@@ -133,14 +133,6 @@ fn first_early_line(rows: [Row]) -> Size? {
       }
     }
 
-    invariant every i in 0..at {
-      if rows[i].is_early(rows) { first is some(line) and line <= rows[i].line }
-    }
-
-    invariant if first is some(line) {
-      any i in 0..at { rows[i].line == line and rows[i].is_early(rows) }
-    }
-
     is_before_swap = last_swaps.get(row.place()) is some(swapped) and row.exact_time() < swapped
     match row.event {
       :swap => if not is_before_swap { last_swaps[row.place()] = row.exact_time() }
