@@ -86,8 +86,8 @@ new jar's readings go to the old one. Check the counts.
 | `micro_ohms` or `milliohms` | The reading. Milliohms have up to three decimals. A reading with no value is skipped, and a swap can't have one. |
 | `event`, if you need it | `swap`, or else `reading` or nothing. |
 
-Other cells aren't trimmed. The rows may come in any order. They take effect by time, with a minute's swaps
-before its readings, under the rules of `round` and `swap`. So a new swap is refused if the ledger
+Other cells aren't trimmed. The rows may come in any order. They take effect by time, with a minute's
+swaps before its readings, under the rules of `round` and `swap`. So a new swap is refused if the ledger
 already has a later reading there: import the oldest file first. One bad row refuses the whole file,
 and the message gives its line. The exit code is 2 if the file is at fault, and 1 if the ledger refuses
 a row, as when two rows disagree.
@@ -244,7 +244,8 @@ log, and not how the log keeps it on disk.
 - Reading the other arguments and times, and passing them to the proved rules. That includes refusing
   a time that's in the future or lacks a digit, and a new name with white space at an end.
 - Reading a file's rows and passing them to the proved rules, the line in a message, the counts, and
-  what a dry run prints. On drawn files, an import is compared with typing its rows in time order.
+  what a dry run prints. That includes matching the headings, and refusing a cell that could hide a row.
+  On drawn files, an import is compared with typing its rows in time order.
 - That a move's count reaches the screen unchanged, and which position its refusal names. On drawn
   histories, the reports after moves are compared with those of a ledger that had the right times.
 - That after `strike-swap`, the printed reports are those of a ledger that never had that swap.
