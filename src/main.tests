@@ -1689,9 +1689,11 @@ test "whatever failed last, a change puts back a lost spare, and writes nothing 
     if each(false, true) { power_loss() }
     simulate(() => { _ = run_command(Write.swap.arguments) })
 
+    // The files are read first, since the power may be cut after the export.
+    files = log_contents()
     intact = jars("export")
     var spares = 0
-    for kept, found in log_contents() {
+    for kept, found in files {
       contents = found else panic("a ledger has both files")
       folder = "copy{kept}"
       write_file("{folder}/ledger.{kept}", contents)
