@@ -7,32 +7,69 @@ import server/scenarios {
 }
 import ./helpers { spaces }
 
-// Runs a scene on a machine whose ledger, in the folder "room", has a string A of three jars.
-fn with_ledger(scene: fn()) {
-  scenarios.run(main, autostart: false, settings: ["TZ=UTC"], () => {
+// The clocks go forward in March, among the months that tests draw.
+const berlin = "CET-1CEST,M3.5.0,M10.5.0/3"
+
+// Runs a scene on a machine with no ledger, whose clock is past the end of 2026.
+fn with_machine(time_zone: Str = "UTC", scene: fn()) {
+  scenarios.run(main, autostart: false, settings: ["TZ={time_zone}"], () => {
+    move_clock(24h * 365 * 5)
+    scene()
+  })
+}
+
+// Runs a scene on a machine whose ledger, in the folder "room", has just the string A.
+fn with_ledger(size: Int = 3, installed_at: Str = "2020-01-01T08:00", scene: fn()) {
+  with_machine(() => {
     notice = "journal: ledger wasn't in room, so a new empty one was created there\n"
-    expect jars("add-string A 3 --at 2020-01-01T08:00")
-      == CommandResult { stdout: "recorded\n", stderr: notice }
+    expect jars("add-string A {size} --at {installed_at}")
+      == CommandResult { ..recorded, stderr: notice }
     scene()
   })
 }
 
 fn jars(arguments: Str) -> CommandResult { run_command("room {arguments}") }
 
-fn enter(arguments: Str) {
-  expect jars(arguments) == CommandResult { stdout: "recorded\n" }
+fn enter(arguments: Str) { expect jars(arguments) == recorded }
+
+fn expect_report(arguments: Str, lines: Str) {
+  expect jars(arguments) == CommandResult { stdout: "{lines}\n" }
+}
+
+const recorded = CommandResult { stdout: "recorded\n" }
+const already_recorded = CommandResult { stdout: "already recorded\n" }
+
+fn moved(count: Int) -> CommandResult { CommandResult { stdout: "recorded\nmoved: {count}\n" } }
+
+fn imported(outcome: Str, readings: Int, swaps: Int, repeats: Int, skipped: Int) -> CommandResult {
+  counts = "new readings: {readings}, new swaps: {swaps}, repeats: {repeats}, skipped: {skipped}"
+  CommandResult { stdout: "{outcome}\n{counts}\n" }
 }
 
 fn failure(exit_code: Int, message: Str) -> CommandResult {
   CommandResult { exit_code, stderr: "jars: {message}\n" }
 }
 
+fn no_string(name: Str) -> CommandResult { failure(1, "there's no string called {name}") }
+
+fn bad_time(option: Str) -> CommandResult {
+  failure(2, "{option} isn't a time such as 2027-01-05T09:30 or 2027-01-05T09:30+01:00")
+}
+
+fn lacks(number: Int) -> CommandResult {
+  failure(3, "the ledger can't be opened: its file ledger.{number} is missing")
+}
+
+const no_round = failure(1, "the string has no reading at the time given by --from")
+const same_minute = failure(2, "--to is the same minute as --from")
+const no_ledger = failure(3, "there's no ledger in that folder (add-string starts one)")
+const damaged = failure(3, "the ledger can't be opened: the journal is damaged")
+
 test "a later run knows what an earlier one recorded" with scenarios {
   with_ledger(() => {
     enter("swap A 2 --at 2020-03-01T10:00")
-    repeated = CommandResult { stdout: "already recorded\n" }
-    expect jars("swap A 2 --at 2020-03-01T11:00+01:00") == repeated
-    expect jars("add-string A 3 --at 2020-01-01T08:00") == repeated
+    expect jars("swap A 2 --at 2020-03-01T11:00+01:00") == already_recorded
+    expect jars("add-string A 3 --at 2020-01-01T08:00") == already_recorded
     expect jars("swap A 2 --at 2020-02-01T10:00") == failure(
       1,
       "the jar in position 2 was installed at 2020-03-01T10:00+00:00, so a swap has to be later",
@@ -42,7 +79,7 @@ test "a later run knows what an earlier one recorded" with scenarios {
 
 test "a change has to name a string and a position that exist" with scenarios {
   with_ledger(() => {
-    expect jars("swap B 1 --at 2020-03-01T10:00") == failure(1, "there's no string called B")
+    expect jars("swap B 1 --at 2020-03-01T10:00") == no_string("B")
     expect jars("swap A 4 --at 2020-03-01T10:00")
       == failure(1, "there's no position 4: the string ends at 3")
     expect jars("add-string A 4 --at 2020-01-01T08:00")
@@ -55,8 +92,7 @@ test "a bad argument exits with 2" with scenarios {
     expect jars("swap A 1").exit_code == 2
     expect jars("swap A 0 --at 2020-03-01T10:00").exit_code == 2
     expect jars("add-string B 65536 --at 2020-03-01T10:00").exit_code == 2
-    expect jars("swap A 1 --at 2020-03-01")
-      == failure(2, "--at isn't a time such as 2027-01-05T09:30 or 2027-01-05T09:30+01:00")
+    expect jars("swap A 1 --at 2020-03-01") == bad_time("--at")
 
     future = jars("{each("swap A 1", "add-string B 2", "round A 1=3000")} --at 2920-03-01T10:00")
     expect future.exit_code == 2 and future.stderr.starts_with("jars: --at is in the future")
@@ -65,31 +101,29 @@ test "a bad argument exits with 2" with scenarios {
 
 test "no command takes a time with a digit missing" with scenarios {
   with_ledger(() => {
-    move_clock(24h * 365 * 5)
     command = each("swap A 1", "add-string B 2", "round A 1=3000", "strike A 1", "strike-swap A 1")
     time = each("2026-04-07T09:3", "2026-1-07T09:30", "'2026-04- 7T09:30'")
     before = jars("show")
-    expect jars("{command} --at {time}")
-      == failure(2, "--at isn't a time such as 2027-01-05T09:30 or 2027-01-05T09:30+01:00")
+    expect jars("{command} --at {time}") == bad_time("--at")
     expect jars("show") == before
   })
 }
 
-const padded_name = "STRING: can't begin or end with white space (see --help)"
+const padded_name = failure(2, "STRING: can't begin or end with white space (see --help)")
 
 test "a stray space doesn't make a second string that looks like the first" with scenarios {
   with_ledger(() => {
     before = jars("show")
-    expect jars("add-string 'A ' 2 --at 2020-01-05T08:00+00:00") == failure(2, padded_name)
+    expect jars("add-string 'A ' 2 --at 2020-01-05T08:00+00:00") == padded_name
     expect jars("show") == before
   })
 }
 
 test "a new name may have any white space inside it, but none at either end" with scenarios {
-  scenarios.run(main, autostart: false, settings: ["TZ=UTC"], () => {
+  with_machine(() => {
     space = each(spaces.char_list())
     for name in ["{space}A", "Süd{space}", "{space}UPS 1{space}"] {
-      expect jars("add-string '{name}' 2 --at 2020-01-01T08:00") == failure(2, padded_name)
+      expect jars("add-string '{name}' 2 --at 2020-01-01T08:00") == padded_name
       expect log_files.all(file => read_file_bytes(file) is none)
     }
 
@@ -101,8 +135,7 @@ test "a mistyped folder doesn't become a ledger" with scenarios {
   with_ledger(() => {
     write_file("other/notes", "")
     folder = each("missing", "other")
-    expect run_command("{folder} swap A 1 --at 2020-03-01T10:00")
-      == failure(3, "there's no ledger in that folder (add-string starts one)")
+    expect run_command("{folder} swap A 1 --at 2020-03-01T10:00") == no_ledger
     expect read_file("{folder}/ledger.0") is none
   })
 }
@@ -111,7 +144,7 @@ test "a round has to fit its string and what's already recorded" with scenarios 
   with_ledger(() => {
     enter("round A --at 2020-02-01T09:00 3100 - 3300")
     enter("round A --at 2020-02-01T09:00 2=3200")
-    expect jars("round A --at 2020-02-01T09:00 3100 3200 3300").stdout == "already recorded\n"
+    expect jars("round A --at 2020-02-01T09:00 3100 3200 3300") == already_recorded
     expect jars("round A --at 2020-02-01T09:00 2=3201")
       == failure(1, "position 2 already has a reading of 3200 at that time")
     expect jars("round A --at 2020-03-01T09:00 3100 3300")
@@ -121,10 +154,6 @@ test "a round has to fit its string and what's already recorded" with scenarios 
     expect jars("round A --at 2020-03-01T09:00 3100 3.2 3300")
       == failure(2, "3.2 isn't a reading in whole micro-ohms, such as 3510 or 7=3510")
   })
-}
-
-fn expect_report(arguments: Str, lines: Str) {
-  expect jars(arguments) == CommandResult { stdout: "{lines}\n" }
 }
 
 // Enters four rounds of string A, after which position 1 is at a warning and position 3 has failed.
@@ -152,10 +181,7 @@ test "jars are flagged against their own baselines, worst first" with scenarios 
 
 test "a jar that goes bad within its first three readings stays flagged as it gets worse"
     with scenarios {
-  scenarios.run(main, autostart: false, settings: ["TZ=UTC"], () => {
-    move_clock(24h * 365 * 5)
-    added = jars("add-string A 4 --at 2026-01-05T08:00+00:00")
-    expect added.exit_code == 0 and added.stdout == "recorded\n"
+  with_ledger(size: 4, installed_at: "2026-01-05T08:00+00:00", () => {
     enter("round A --at 2026-01-05T09:00+00:00 3500 3500 5200 3600")
     enter("round A --at 2026-04-06T09:00+00:00 5600 4300 3510 3580")
     expect_report(
@@ -250,7 +276,7 @@ test "a report covers the string that's named, or else all of them" with scenari
     enter("add-string 0 1 --at 2020-01-01T08:00")
     expect_report("flags 0", "1 jar: 0 failure, 0 warning, 0 ok, 1 not measured")
     expect jars("show").stdout.lines()[3..7].map(line => line[0]) == "0AAA".bytes
-    expect jars("flags B") == failure(1, "there's no string called B")
+    expect jars("flags B") == no_string("B")
     expect run_command("missing flags").exit_code == 3
   })
 }
@@ -332,7 +358,7 @@ test "an export covers the strings that show does, and only quotes a comma or a 
     expect_report("export", "{export_header}\n{rows.join("\n")}")
     expect_report("export '=B 1'", "{export_header}\n{rows[1]}")
     expect_report("export A", export_header)
-    expect jars("export B") == failure(1, "there's no string called B")
+    expect jars("export B") == no_string("B")
     expect run_command("missing export") == run_command("missing show")
   })
 }
@@ -354,10 +380,7 @@ test "a swap that was forgotten until after the round can be put right" with sce
 }
 
 test "a failed jar that a mistaken swap hid is flagged once the swap is struck" with scenarios {
-  scenarios.run(main, autostart: false, settings: ["TZ=UTC"], () => {
-    move_clock(24h * 365 * 5)
-    added = jars("add-string A 2 --at 2026-01-05T08:00+00:00")
-    expect added.exit_code == 0 and added.stdout == "recorded\n"
+  with_ledger(size: 2, installed_at: "2026-01-05T08:00+00:00", () => {
     enter("round A --at 2026-01-05T09:00+00:00 3500 3500")
     enter("swap A 1 --at 2026-04-07T09:30+00:00")
     enter("round A --at 2026-07-06T09:00+00:00 5800 3520")
@@ -452,11 +475,11 @@ fn enter_visits(folder: Str, visits: [[Visit; 5]; 2]) {
     for at, visit in own {
       when = "--at {start_of(at + 2)}"
       if visit.is_swapped {
-        expect run_command("{folder} swap A {index + 1} {when}").stdout == "recorded\n"
+        expect run_command("{folder} swap A {index + 1} {when}") == recorded
       }
 
       if visit.value is some(value) {
-        expect run_command("{folder} round A {index + 1}={value}000 {when}").stdout == "recorded\n"
+        expect run_command("{folder} round A {index + 1}={value}000 {when}") == recorded
       }
     }
   }
@@ -466,7 +489,7 @@ test "once swaps are struck, every report is that of a ledger that never had the
   visits: [[Visit; 5]; 2],
   strikes: [(Place, Month); 4],
 ) with scenarios {
-  scenarios.run(main, autostart: false, settings: ["TZ=UTC"], () => {
+  with_machine(() => {
     enter_visits("room", visits)
     var left = visits
     for (place, month) in strikes {
@@ -573,7 +596,7 @@ test "two commands at once act as if one ran after the other" with scenarios {
 }
 
 test "whatever fails, the first string is recorded whole or not at all" with scenarios {
-  scenarios.run(main, autostart: false, settings: ["TZ=UTC"], () => {
+  with_machine(() => {
     check_all_or_nothing(Write.add_string.arguments, reads: ["room show B"])
   })
 }
@@ -625,7 +648,7 @@ fn fill_log_to_the_brink() {
 test "a swap that sets off a checkpoint is in it" with scenarios {
   with_ledger(() => {
     fill_log_to_the_brink()
-    expect run_command(Write.swap.arguments) == CommandResult { stdout: "recorded\n" }
+    expect run_command(Write.swap.arguments) == recorded
     expect has_checkpoint()
     expect_report(
       "history A 3",
@@ -640,7 +663,7 @@ test "a swap that sets off a checkpoint is in it" with scenarios {
         jar 2: installed 2020-06-01T10:00+00:00, in service, baseline none
         """,
     )
-    expect run_command(Write.swap.arguments) == CommandResult { stdout: "already recorded\n" }
+    expect run_command(Write.swap.arguments) == already_recorded
   })
 }
 
@@ -701,7 +724,7 @@ fn fill_log_with_swaps_to_the_brink() {
 test "a struck swap stays struck in the checkpoint that it sets off" with scenarios {
   with_ledger(() => {
     fill_log_with_swaps_to_the_brink()
-    expect run_command(strike_swap) == CommandResult { stdout: "recorded\n" }
+    expect run_command(strike_swap) == recorded
     expect has_checkpoint()
     expect run_command(strike_swap) == failure(1, "position 3 has no swap at that time")
     expect_report(
@@ -733,7 +756,6 @@ test "a damaged ledger is refused, and left as it is" with scenarios {
     log[each(5, 35, 80, 150)] ^= 4
     write_file("room/ledger.0", log)
 
-    damaged = failure(3, "the ledger can't be opened: the journal is damaged")
     expect jars("flags") == damaged
     expect jars("swap A 1 --at 2020-06-01T10:00").exit_code == 3
     expect read_file_bytes("room/ledger.0") == log
@@ -741,10 +763,8 @@ test "a damaged ledger is refused, and left as it is" with scenarios {
 }
 
 test "damage to the last round doesn't pass for a ledger that never had it" with scenarios {
-  scenarios.run(main, autostart: false, settings: ["TZ=UTC"], () => {
-    move_clock(24h * 365 * 5)
-    size = each(41, 42, 43)
-    expect jars("add-string A {size} --at 2026-01-05T08:00").stdout == "recorded\n"
+  size = each(41, 42, 43)
+  with_ledger(size, installed_at: "2026-01-05T08:00", () => {
     enter("round A --at 2026-01-05T09:00{" 3500".repeat(size)}")
     enter("round A --at 2026-04-06T09:00 5600{" 3500".repeat(size - 1)}")
     expect jars("flags").stdout.contains("1 failure")
@@ -752,7 +772,7 @@ test "damage to the last round doesn't pass for a ledger that never had it" with
     var log = read_file_bytes("room/ledger.0") else panic("the log starts in this file")
     log[400] = 'X'
     write_file("room/ledger.0", log)
-    expect jars("flags") == failure(3, "the ledger can't be opened: the journal is damaged")
+    expect jars("flags") == damaged
     expect jars("swap A 1 --at 2026-06-01T10:00").exit_code == 3
     expect read_file_bytes("room/ledger.0") == log
   })
@@ -762,7 +782,7 @@ test "a ledger that was copied without its second file isn't taken for no ledger
   with_ledger(() => {
     enter_rounds()
     remove_file("room/ledger.1")
-    expect jars("flags") == failure(3, "the ledger can't be opened: its file ledger.1 is missing")
+    expect jars("flags") == lacks(1)
   })
 }
 
@@ -805,7 +825,7 @@ test "whichever files are lost, a ledger is read whole or refused, and is only a
       expect answer.exit_code == 3 and answer.stdout == ""
       expect answer.stderr.starts_with("jars: the ledger can't be opened: ")
     } else {
-      expect answer == failure(3, "there's no ledger in that folder (add-string starts one)")
+      expect answer == no_ledger
     }
 
     // Nothing starts a new ledger over what's left of the old one.
@@ -821,7 +841,7 @@ const old_ledger = embed "old_ledger/"
 
 test "an earlier version's ledger gives the same reports, and takes changes to its string"
     with scenarios {
-  scenarios.run(main, autostart: false, settings: ["TZ=UTC"], () => {
+  with_machine(() => {
     for (name, contents) in old_ledger { write_file("room/{name}", contents) }
 
     // A long name sets off a checkpoint, which saves the old string again.
@@ -857,7 +877,7 @@ test "an earlier version's ledger gives the same reports, and takes changes to i
     enter("set-levels 'A ' --warning 200 --failure 600")
     expect jars("flags 'A '").stdout.contains("~3500    5250   +500  warning")
     enter("swap 'A ' 1 --at 2020-05-01T10:00")
-    expect jars("flags A") == failure(1, "there's no string called A")
+    expect jars("flags A") == no_string("A")
 
     write_file("own.csv", jars("export").stdout + "A ,1,2020-06-01T09:00,,3000,,,\n")
     expect jars("import own.csv") == imported("recorded", 1, 0, 3, 0)
@@ -865,11 +885,6 @@ test "an earlier version's ledger gives the same reports, and takes changes to i
     expect jars("import tester.csv --string 'A ' --at 2020-07-01T09:00")
       == imported("recorded", 1, 0, 0, 0)
   })
-}
-
-fn imported(outcome: Str, readings: Int, swaps: Int, repeats: Int, skipped: Int) -> CommandResult {
-  counts = "new readings: {readings}, new swaps: {swaps}, repeats: {repeats}, skipped: {skipped}"
-  CommandResult { stdout: "{outcome}\n{counts}\n" }
 }
 
 const history_file = """
@@ -895,9 +910,7 @@ const tester_file = "\u{feff}Position,Volts,Milliohms,Time\r\n"
 
 // Runs a scene on a machine that has imported `history_file`, and has `tester_file` ready.
 fn with_history(scene: fn()) {
-  scenarios.run(main, autostart: false, settings: ["TZ=UTC"], () => {
-    move_clock(24h * 365 * 5)
-    expect jars("add-string A 3 --at 2026-01-05T08:00+00:00").stdout == "recorded\n"
+  with_ledger(installed_at: "2026-01-05T08:00+00:00", () => {
     enter("add-string 'UPS 2, left' 1 --at 2026-01-05T08:00+00:00")
     write_file("history.csv", history_file)
     write_file("tester.csv", tester_file)
@@ -1050,9 +1063,8 @@ test "an import's options are checked as they are for a round" with scenarios {
     expect jars("import plain.csv --string ' ' --at 2026-09-01T09:00").exit_code == 2
     expect jars("import plain.csv --string A --at 2026-09-01T09:00")
       == imported("recorded", 1, 0, 0, 0)
-    expect jars("round A 1=3510 --at 2026-09-01T09:00").stdout == "already recorded\n"
-    expect run_command("missing import history.csv")
-      == failure(3, "there's no ledger in that folder (add-string starts one)")
+    expect jars("round A 1=3510 --at 2026-09-01T09:00") == already_recorded
+    expect run_command("missing import history.csv") == no_ledger
   })
 }
 
@@ -1106,9 +1118,6 @@ fn lines_of(visits: [[Visit; 5]; 2]) -> List<Line> {
   lines
 }
 
-// The clocks go forward in March, among the drawn months.
-const berlin = "TZ=CET-1CEST,M3.5.0,M10.5.0/3"
-
 test "in any order, a file does what typing its rows in time order does, or else nothing" (
   earlier: [Line; 2],
   visits: [[Visit; 5]; 2],
@@ -1118,7 +1127,7 @@ test "in any order, a file does what typing its rows in time order does, or else
   set_time_limit(120s)
   var lines = lines_of(visits) + strays, rng = random.new(seed)
   rng.shuffle(edit lines)
-  scenarios.run(main, autostart: false, settings: [berlin], () => {
+  with_machine(time_zone: berlin, () => {
     for folder in ["room", "twin"] {
       start_drawn_ledger(folder)
       for line in earlier { _ = line.type_into(folder) }
@@ -1157,7 +1166,7 @@ test "an export gives the same reports in a ledger with only the same strings an
   visits: [[Visit; 5]; 2],
 ) with scenarios {
   set_time_limit(120s)
-  scenarios.run(main, autostart: false, settings: [berlin], () => {
+  with_machine(time_zone: berlin, () => {
     start_drawn_ledger("room")
     for line in [first] + lines_of(visits) { _ = line.type_into("room") }
 
@@ -1236,11 +1245,7 @@ test "an import and another command at once act as if one ran after the other" w
   })
 }
 
-fn moved(count: Int) -> CommandResult { CommandResult { stdout: "recorded\nmoved: {count}\n" } }
-
 fn move(from: Str, to: Str) -> CommandResult { jars("move-round A --from {from} --to {to}") }
-
-const no_round = "the string has no reading at the time given by --from"
 
 // The round of 12 February went in under 2 December, and April's is in two parts.
 const misdated_file = """
@@ -1260,20 +1265,16 @@ const misdated_file = """
   """
 
 test "a failure that a misdated round hid is flagged once the round is moved" with scenarios {
-  scenarios.run(main, autostart: false, settings: ["TZ=UTC"], () => {
-    move_clock(24h * 365 * 5)
-    added = jars("add-string A 3 --at 2026-01-05T08:00+00:00")
-    expect added.exit_code == 0 and added.stdout == "recorded\n"
+  with_ledger(installed_at: "2026-01-05T08:00+00:00", () => {
     write_file("rounds.csv", misdated_file)
     expect jars("import rounds.csv --string A") == imported("recorded", 12, 0, 0, 0)
     expect_report("flags", "3 jars: 0 failure, 0 warning, 3 ok, 0 not measured")
 
     expect move("2026-04-06T21:00+00:00", "2026-03-02T09:00+00:00")
       == failure(1, "position 3 already has a reading of 3560 at that time")
-    expect move("2026-12-02T09:00+00:00", "2026-12-02T10:00+01:00")
-      == failure(2, "--to is the same minute as --from")
+    expect move("2026-12-02T09:00+00:00", "2026-12-02T10:00+01:00") == same_minute
     expect move("2026-12-02T09:00+00:00", "2026-02-12T09:00+00:00") == moved(2)
-    expect move("2026-12-02T09:00+00:00", "2026-02-12T09:00+00:00") == failure(1, no_round)
+    expect move("2026-12-02T09:00+00:00", "2026-02-12T09:00+00:00") == no_round
     expect move("2026-04-06T21:00+00:00", "2026-04-06T09:00+00:00") == moved(2)
     expect_report(
       "export",
@@ -1301,21 +1302,20 @@ test "a move that's refused, or has a bad argument, writes nothing" with scenari
     enter_rounds()
     before = log_contents()
     (from, to) = ("2020-05-01T09:00", "2020-01-05T09:00")
-    expect jars("move-round B --from {from} --to {to}") == failure(1, "there's no string called B")
-    expect move("2020-05-01T09:01", to) == failure(1, no_round)
+    expect jars("move-round B --from {from} --to {to}") == no_string("B")
+    expect move("2020-05-01T09:01", to) == no_round
     expect move(from, "2020-01-01T07:59") == failure(1, "position 1 had no jar yet at that time")
     expect run_command("missing move-round A --from {from} --to {to}")
       == run_command("missing flags")
 
-    malformed = "isn't a time such as 2027-01-05T09:30 or 2027-01-05T09:30+01:00"
     for bad in ["2020-05-01", "2020-05-01T09:0", "2020-05-01T09:00:00"] {
-      expect move(bad, to) == failure(2, "--from {malformed}")
-      expect move(from, bad) == failure(2, "--to {malformed}")
+      expect move(bad, to) == bad_time("--from")
+      expect move(from, bad) == bad_time("--to")
     }
 
     future = move(from, "2920-01-01T09:00")
     expect future.exit_code == 2 and future.stderr.starts_with("jars: --to is in the future")
-    expect move(to, to) == failure(2, "--to is the same minute as --from")
+    expect move(to, to) == same_minute
     expect jars("move-round A --from {from}").exit_code == 2
     expect jars("move-round A --to {to}").exit_code == 2
     expect log_contents() == before
@@ -1343,7 +1343,7 @@ test "once rounds are moved, every report is that of a ledger that had them at t
   moves: [(Month, Month); 4],
 ) with scenarios {
   set_time_limit(120s)
-  scenarios.run(main, autostart: false, settings: [berlin], () => {
+  with_machine(time_zone: berlin, () => {
     // With only two values, a reading meets its like as often as another.
     var right = visits
     for edit own in right {
@@ -1357,9 +1357,9 @@ test "once rounds are moved, every report is that of a ledger that had them at t
       count = pairs.count(pair => pair.0 is not none)
       clash = pairs.find_where(pair => pair is (some(a), some(b)) and a != b)
       if from == to {
-        expect answer == failure(2, "--to is the same minute as --from")
+        expect answer == same_minute
       } else if count == 0 {
-        expect answer == failure(1, no_round)
+        expect answer == no_round
       } else if clash is some(index) {
         expect answer.exit_code == 1 and answer.stdout == ""
         expect answer.stderr.starts_with("jars: position {index + 1} already has a reading")
@@ -1399,7 +1399,7 @@ test "a moved round stays moved, in the log or in the checkpoint that it sets of
     prepare_move(is_log_full)
     expect run_command(move_round) == moved(2)
     expect has_checkpoint() == is_log_full
-    expect run_command(move_round) == failure(1, no_round)
+    expect run_command(move_round) == no_round
     expect_report(
       "export",
       """
@@ -1451,7 +1451,6 @@ test "a move and another command at once act as if one ran after the other" with
 fn expect_no_silent_damage(change: fn(u8) -> u8) {
   intact = (jars("show"), jars("export"))
   expect intact.0.exit_code == 0
-  damaged = failure(3, "the ledger can't be opened: the journal is damaged")
   for file in log_files {
     whole = read_file_bytes(file) else panic("a ledger has both files")
     for at, byte in whole {
@@ -1477,25 +1476,24 @@ fn LastChange.make(self) {
     expect jars("add-string A 1 --at 2020-01-01T08:00").stdout == "recorded\n"
   }
 
-  repeated = CommandResult { stdout: "already recorded\n" }
   match self {
     :first_string => {}
     :swap | :repeat | :recovery => {
       swap = "swap A 1 --at 2020-06-01T10:00"
       enter(swap)
       if self is :recovery { power_loss() }
-      if self is not :swap { expect jars(swap) == repeated }
+      if self is not :swap { expect jars(swap) == already_recorded }
     }
     :checkpoint => enter("add-string {"Z".repeat(5000)} 1 --at 2020-01-01T08:00")
     :old_swap => enter("swap 'A ' 1 --at 2020-06-01T10:00")
-    :old_repeat => expect jars("set-levels 'A ' --warning 250 --failure 400") == repeated
+    :old_repeat => expect jars("set-levels 'A ' --warning 250 --failure 400") == already_recorded
   }
 }
 
 test "one changed byte leaves the reports as they were, or has the ledger refused as damaged"
     with scenarios {
   set_time_limit(120s)
-  scenarios.run(main, autostart: false, settings: ["TZ=UTC"], () => {
+  with_machine(() => {
     each(LastChange.all).make()
     if each(false, true) { power_loss() }
     expect_no_silent_damage(byte => byte ^ 1)
@@ -1529,7 +1527,7 @@ test "a repeat or a refusal adds nothing to a ledger, even just after a checkpoi
     added = "add-string {"Z".repeat(each(1, 5000))} 1 --at 2020-01-01T08:00"
     enter(added)
     before = log_contents()
-    expect jars(added) == CommandResult { stdout: "already recorded\n" }
+    expect jars(added) == already_recorded
     expect jars("swap B 1 --at 2020-03-01T10:00").exit_code == 1
     expect log_contents() == before
   })
@@ -1551,10 +1549,7 @@ const year_file = """
 
 // Runs a scene on a machine that has imported `year_file`.
 fn with_year(scene: fn()) {
-  scenarios.run(main, autostart: false, settings: ["TZ=UTC"], () => {
-    move_clock(24h * 365 * 5)
-    added = jars("add-string A 3 --at 2026-01-05T08:00+00:00")
-    expect added.exit_code == 0 and added.stdout == "recorded\n"
+  with_ledger(installed_at: "2026-01-05T08:00+00:00", () => {
     write_file("year.csv", year_file)
     expect jars("import year.csv --string A") == imported("recorded", 7, 1, 0, 0)
     scene()
@@ -1627,10 +1622,9 @@ test "a reading in its swap's second is the new jar's, and an ordinary note is s
 test "a refused change doesn't leave an empty file in place of the missing records" with scenarios {
   with_ledger(() => {
     write_file("copy/ledger.1", "\n{"-".repeat(62)}\n")
-    missing = failure(3, "the ledger can't be opened: its file ledger.0 is missing")
-    expect run_command("copy swap A 1 --at 2020-02-01T09:00+00:00") == missing
+    expect run_command("copy swap A 1 --at 2020-02-01T09:00+00:00") == lacks(0)
     expect read_file_bytes("copy/ledger.0") is none
-    expect run_command("copy flags") == missing
+    expect run_command("copy flags") == lacks(0)
   })
 }
 
@@ -1638,12 +1632,6 @@ fn files_in(folder: Str) -> List<(Text, List<u8>)> {
   files = main_host().edit_disk(disk => disk.files.map((path, contents) => (path, contents)))
   files.filter(file => file.0.starts_with("{folder}/"))
 }
-
-fn lacks(number: Int) -> CommandResult {
-  failure(3, "the ledger can't be opened: its file ledger.{number} is missing")
-}
-
-const no_ledger = failure(3, "there's no ledger in that folder (add-string starts one)")
 
 test "no command writes to a ledger that lacks the file with its records" with scenarios {
   with_ledger(() => {
