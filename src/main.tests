@@ -28,13 +28,48 @@ fn with_ledger(size: Int = 3, installed_at: Str = "2020-01-01T08:00", scene: fn(
   })
 }
 
-fn jars(arguments: Str) -> CommandResult { run_command("room {arguments}") }
+// The helpers all take a command without its folder.
+fn in_room(command: Str) -> Text { "room {command}" }
 
-fn enter(arguments: Str) { expect jars(arguments) == recorded }
+fn jars(command: Str) -> CommandResult { run_command(in_room(command)) }
 
-fn expect_report(arguments: Str, lines: Str) {
-  expect jars(arguments) == CommandResult { stdout: "{lines}\n" }
+fn enter(command: Str) { expect jars(command) == recorded }
+
+fn expect_report(command: Str, lines: Str) {
+  expect jars(command) == CommandResult { stdout: "{lines}\n" }
 }
+
+// Between them, these print all that the ledger holds of string A.
+const full_reports: List<Text> = ["show", "history A 1", "history A 2", "history A 3"]
+
+// Tries a kill, a power cut and a failing disk at each of the command's file operations. It
+// compares the reports, and then the files once the command has been run again.
+fn expect_all_or_nothing(command: Str, reports: [Text] = full_reports, ignored_files: [Text] = []) {
+  reads = reports.map(report => in_room(report))
+  check_all_or_nothing(in_room(command), reads: reads, ignored_files: ignored_files)
+}
+
+// Runs the two commands at the same time.
+fn expect_one_after_the_other(first: Str, second: Str, reports: [Text] = full_reports) {
+  check_concurrent(in_room(first), in_room(second), reads: reports.map(report => in_room(report)))
+}
+
+// A change of each kind, for the ledger of `with_ledger`.
+table Write   | command: Str {
+  swap        | "swap A 3 --at 2020-06-01T10:00"
+  later_swap  | "swap A 3 --at 2020-08-01T10:00"
+  round       | "round A --at 2020-07-01T09:00 3700 5950 4100"
+  strike      | "strike A 1 --at 2020-03-01T09:00"
+  add_string  | "add-string B 2 --at 2020-06-01T10:00"
+  set_levels  | "set-levels A --warning 250 --failure 700"
+  strike_swap | "strike-swap A 3 --at 2020-06-01T10:00"
+  move_round  | "move-round A --from 2020-07-01T09:00 --to 2020-05-01T09:00"
+  import_rows | "import rows.csv"
+}
+
+// The others each need a history of their own, and so have their own tests of crashes and races.
+const simple_writes =
+  Write.all.filter(write => write is not :strike_swap | :move_round | :import_rows)
 
 const recorded = CommandResult { stdout: "recorded\n" }
 const already_recorded = CommandResult { stdout: "already recorded\n" }
@@ -566,23 +601,11 @@ test "a clock that was reset stops new entries, but not reports or corrections" 
   })
 }
 
-// Between them, these print all that the ledger holds.
-const reads: List<Text> = ["room show", "room history A 1", "room history A 2", "room history A 3"]
-
-table Write  | arguments: Str {
-  swap       | "room swap A 3 --at 2020-06-01T10:00"
-  later_swap | "room swap A 3 --at 2020-08-01T10:00"
-  round      | "room round A --at 2020-07-01T09:00 3700 5950 4100"
-  strike     | "room strike A 1 --at 2020-03-01T09:00"
-  add_string | "room add-string B 2 --at 2020-06-01T10:00"
-  set_levels | "room set-levels A --warning 250 --failure 700"
-}
-
 test "whatever fails, a change is recorded whole or not at all" with scenarios {
   set_time_limit(120s)
   with_ledger(() => {
     enter_rounds()
-    check_all_or_nothing(each(Write.all).arguments, reads: reads)
+    expect_all_or_nothing(each(simple_writes).command)
   })
 }
 
@@ -590,14 +613,14 @@ test "two commands at once act as if one ran after the other" with scenarios {
   set_time_limit(120s)
   with_ledger(() => {
     enter("round A --at 2020-03-01T09:00 3020 6010 4040")
-    second = each(Write.all.map(write => write.arguments) + ["room show"])
-    check_concurrent(Write.swap.arguments, second, reads: reads)
+    second = each(simple_writes.map(write => write.command) + ["show"])
+    expect_one_after_the_other(Write.swap.command, second)
   })
 }
 
 test "whatever fails, the first string is recorded whole or not at all" with scenarios {
   with_machine(() => {
-    check_all_or_nothing(Write.add_string.arguments, reads: ["room show B"])
+    expect_all_or_nothing(Write.add_string.command, reports: ["show B"])
   })
 }
 
@@ -633,7 +656,7 @@ test "a ledger reads the same after a checkpoint" with scenarios {
 test "whatever fails during a checkpoint, no history is lost" with scenarios {
   set_time_limit(120s)
   with_ledger(() => {
-    check_all_or_nothing("room {prepare_checkpoint()}", reads: reads, ignored_files: log_files)
+    expect_all_or_nothing(prepare_checkpoint(), ignored_files: log_files)
   })
 }
 
@@ -648,7 +671,7 @@ fn fill_log_to_the_brink() {
 test "a swap that sets off a checkpoint is in it" with scenarios {
   with_ledger(() => {
     fill_log_to_the_brink()
-    expect run_command(Write.swap.arguments) == recorded
+    expect jars(Write.swap.command) == recorded
     expect has_checkpoint()
     expect_report(
       "history A 3",
@@ -663,7 +686,7 @@ test "a swap that sets off a checkpoint is in it" with scenarios {
         jar 2: installed 2020-06-01T10:00+00:00, in service, baseline none
         """,
     )
-    expect run_command(Write.swap.arguments) == already_recorded
+    expect jars(Write.swap.command) == already_recorded
   })
 }
 
@@ -672,7 +695,7 @@ test "whatever fails, a swap that sets off a checkpoint is recorded whole or not
   set_time_limit(120s)
   with_ledger(() => {
     fill_log_to_the_brink()
-    check_all_or_nothing(Write.swap.arguments, reads: reads, ignored_files: log_files)
+    expect_all_or_nothing(Write.swap.command, ignored_files: log_files)
   })
 }
 
@@ -680,13 +703,12 @@ test "a command that runs during a checkpoint neither misses a change nor is los
   set_time_limit(120s)
   with_ledger(() => {
     fill_log_to_the_brink()
-    check_concurrent(Write.swap.arguments, each(Write.round.arguments, "room show"), reads: reads)
+    expect_one_after_the_other(Write.swap.command, each(Write.round.command, "show"))
   })
 }
 
-const strike_swap = "room strike-swap A 3 --at 2020-06-01T10:00"
-
-// Gives position 3 two swaps, with a reading between them. `strike_swap` takes back the first.
+// Gives position 3 two swaps, with a reading between them. `Write.strike_swap` takes back the
+// first.
 fn enter_two_swaps() {
   enter("swap A 3 --at 2020-06-01T10:00")
   enter("round A --at 2020-06-15T09:00 3=6500")
@@ -700,7 +722,7 @@ test "whatever fails, a swap is struck whole or not at all, and no other with it
     enter_two_swaps()
 
     // This log ends at the edge of a sector, so it's moved to the other file, as after a crash.
-    check_all_or_nothing(strike_swap, reads: reads, ignored_files: log_files)
+    expect_all_or_nothing(Write.strike_swap.command, ignored_files: log_files)
   })
 }
 
@@ -709,12 +731,12 @@ test "a swap that's struck during another command acts as if one ran after the o
   set_time_limit(120s)
   with_ledger(() => {
     enter_two_swaps()
-    second = each(strike_swap, Write.swap.arguments, Write.round.arguments, "room history A 3")
-    check_concurrent(strike_swap, second, reads: reads)
+    second = each(Write.strike_swap.command, Write.swap.command, Write.round.command, "history A 3")
+    expect_one_after_the_other(Write.strike_swap.command, second)
   })
 }
 
-// As `fill_log_to_the_brink`, for `strike_swap`.
+// As `fill_log_to_the_brink`, for `Write.strike_swap`.
 fn fill_log_with_swaps_to_the_brink() {
   enter_two_swaps()
   enter("add-string {"Z".repeat(3800)} 1 --at 2020-01-01T08:00")
@@ -724,9 +746,9 @@ fn fill_log_with_swaps_to_the_brink() {
 test "a struck swap stays struck in the checkpoint that it sets off" with scenarios {
   with_ledger(() => {
     fill_log_with_swaps_to_the_brink()
-    expect run_command(strike_swap) == recorded
+    expect jars(Write.strike_swap.command) == recorded
     expect has_checkpoint()
-    expect run_command(strike_swap) == failure(1, "position 3 has no swap at that time")
+    expect jars(Write.strike_swap.command) == failure(1, "position 3 has no swap at that time")
     expect_report(
       "history A 3",
       """
@@ -745,7 +767,7 @@ test "whatever fails, a strike-swap that sets off a checkpoint is recorded whole
   set_time_limit(120s)
   with_ledger(() => {
     fill_log_with_swaps_to_the_brink()
-    check_all_or_nothing(strike_swap, reads: reads, ignored_files: log_files)
+    expect_all_or_nothing(Write.strike_swap.command, ignored_files: log_files)
   })
 }
 
@@ -1178,10 +1200,8 @@ test "an export gives the same reports in a ledger with only the same strings an
   })
 }
 
-const import_rows = "room import rows.csv"
-
-// Gives `import_rows` a file with a swap and readings, in two strings. If it's long, its record
-// takes several blocks of the disk, and sets off a checkpoint.
+// Gives `Write.import_rows` a file with a swap and readings, in two strings. If it's long, its
+// record takes several blocks of the disk, and sets off a checkpoint.
 fn prepare_import(is_long: Bool) {
   enter("round A --at 2020-02-01T09:00 3000 6000 4000")
   enter("add-string B 200 --at 2020-01-01T08:00")
@@ -1205,9 +1225,9 @@ test "a long import is in the checkpoint that it sets off, and a short one is in
     is_long = each(false, true)
     prepare_import(is_long)
     readings = if is_long { 202 } else { 3 }
-    expect run_command(import_rows) == imported("recorded", readings, 1, 0, 0)
+    expect jars(Write.import_rows.command) == imported("recorded", readings, 1, 0, 0)
     expect has_checkpoint() == is_long
-    expect run_command(import_rows) == imported("already recorded", 0, 0, readings + 1, 0)
+    expect jars(Write.import_rows.command) == imported("already recorded", 0, 0, readings + 1, 0)
   })
 }
 
@@ -1215,7 +1235,7 @@ test "whatever fails, an import is recorded whole or not at all" with scenarios 
   set_time_limit(120s)
   with_ledger(() => {
     prepare_import(false)
-    check_all_or_nothing(import_rows, reads: ["room export"])
+    expect_all_or_nothing(Write.import_rows.command, reports: ["export"])
   })
 }
 
@@ -1224,7 +1244,7 @@ test "whatever fails, an import that sets off a checkpoint is recorded whole or 
   set_time_limit(120s)
   with_ledger(() => {
     prepare_import(true)
-    check_all_or_nothing(import_rows, reads: ["room export"], ignored_files: log_files)
+    expect_all_or_nothing(Write.import_rows.command, reports: ["export"], ignored_files: log_files)
   })
 }
 
@@ -1235,13 +1255,13 @@ test "an import and another command at once act as if one ran after the other" w
 
     // The swap and the round each clash with the file, so whichever comes second is refused.
     second = each(
-      import_rows,
-      "{import_rows} --dry-run",
-      Write.swap.arguments,
-      Write.round.arguments,
-      "room export",
+      Write.import_rows.command,
+      "{Write.import_rows.command} --dry-run",
+      Write.swap.command,
+      Write.round.command,
+      "export",
     )
-    check_concurrent(import_rows, second, reads: ["room export"])
+    expect_one_after_the_other(Write.import_rows.command, second, reports: ["export"])
   })
 }
 
@@ -1378,10 +1398,9 @@ test "once rounds are moved, every report is that of a ledger that had them at t
   })
 }
 
-const move_round = "room move-round A --from 2020-07-01T09:00 --to 2020-05-01T09:00"
-
-// Gives `move_round` a round with one reading that becomes one with its like, and one that passes a
-// swap. If the log is to be full, a long name pads it until the move will make a checkpoint due.
+// Gives `Write.move_round` a round with one reading that becomes one with its like, and one that
+// passes a swap. If the log is to be full, a long name pads it until the move will make a
+// checkpoint due.
 fn prepare_move(is_log_full: Bool) {
   enter("round A --at 2020-05-01T09:00 1=3700")
   enter("swap A 3 --at 2020-06-01T10:00")
@@ -1397,9 +1416,9 @@ test "a moved round stays moved, in the log or in the checkpoint that it sets of
   with_ledger(() => {
     is_log_full = each(false, true)
     prepare_move(is_log_full)
-    expect run_command(move_round) == moved(2)
+    expect jars(Write.move_round.command) == moved(2)
     expect has_checkpoint() == is_log_full
-    expect run_command(move_round) == no_round
+    expect jars(Write.move_round.command) == no_round
     expect_report(
       "export",
       """
@@ -1416,7 +1435,7 @@ test "whatever fails, the whole round is at its old time or at its new one" with
   set_time_limit(120s)
   with_ledger(() => {
     prepare_move(false)
-    check_all_or_nothing(move_round, reads: ["room export"])
+    expect_all_or_nothing(Write.move_round.command, reports: ["export"])
   })
 }
 
@@ -1425,7 +1444,7 @@ test "whatever fails, a move that sets off a checkpoint is recorded whole or not
   set_time_limit(120s)
   with_ledger(() => {
     prepare_move(true)
-    check_all_or_nothing(move_round, reads: ["room export"], ignored_files: log_files)
+    expect_all_or_nothing(Write.move_round.command, reports: ["export"], ignored_files: log_files)
   })
 }
 
@@ -1436,14 +1455,14 @@ test "a move and another command at once act as if one ran after the other" with
 
     // If it comes first, one round adds to the move's count, and the other stands in its way.
     second = each(
-      move_round,
-      Write.round.arguments,
-      "room round A --at 2020-05-01T09:00 3=4101",
-      "room strike A 3 --at 2020-07-01T09:00",
-      strike_swap,
-      "room export",
+      Write.move_round.command,
+      Write.round.command,
+      "round A --at 2020-05-01T09:00 3=4101",
+      "strike A 3 --at 2020-07-01T09:00",
+      Write.strike_swap.command,
+      "export",
     )
-    check_concurrent(move_round, second, reads: ["room export"])
+    expect_one_after_the_other(Write.move_round.command, second, reports: ["export"])
   })
 }
 
@@ -1509,8 +1528,8 @@ test "a change that's run again after any failure is as safe from damage as any 
   with_ledger(() => {
     enter("round A --at 2020-03-01T09:00 1=3000")
     write = each(Write.swap, Write.strike)
-    simulate(() => { _ = run_command(write.arguments) })
-    again = run_command(write.arguments)
+    simulate(() => { _ = jars(write.command) })
+    again = jars(write.command)
     if again.exit_code != 0 {
       // The log may say first that it dropped a torn write.
       expect write is :strike and again.exit_code == 1
@@ -1653,16 +1672,9 @@ test "no command writes to a ledger that lacks the file with its records" with s
 
     before = files_in("room")
     expect before == [(spare_file, spare)]
-    others: List<Text> = [
-      strike_swap,
-      move_round,
-      import_rows,
-      "{import_rows} --dry-run",
-      "room flags",
-      "room export",
-    ]
-    for command in Write.all.map(write => write.arguments) + others + reads {
-      expect run_command(command) == lacks(Int(is_moved))
+    others: List<Text> = ["{Write.import_rows.command} --dry-run", "flags", "export"]
+    for command in Write.all.map(write => write.command) + others + full_reports {
+      expect jars(command) == lacks(Int(is_moved))
       expect files_in("room") == before
     }
   })
@@ -1675,7 +1687,7 @@ test "whatever failed last, a change puts back a lost spare, and writes nothing 
     // After a power cut, the log is moved to the other file too.
     fill_log_to_the_brink()
     if each(false, true) { power_loss() }
-    simulate(() => { _ = run_command(Write.swap.arguments) })
+    simulate(() => { _ = jars(Write.swap.command) })
 
     // The files are read first, since the power may be cut after the export.
     files = log_contents()
