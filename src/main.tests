@@ -1,11 +1,14 @@
 // These tests run the real main on a simulated machine.
-import bytes
 import random
 import server/scenarios {
   CommandResult, check_all_or_nothing, check_concurrent, main_host, move_clock, power_loss,
   read_file, read_file_bytes, remove_file, run_command, write_file,
 }
 import ./helpers { spaces }
+import ./scenes/padding {
+  LogEnd, fill_log_to_the_brink, has_checkpoint, pad_log_to, padding_command, set_off_checkpoint,
+}
+import ./storage { checkpoint_bytes }
 
 // The clocks go forward in March, among the months that tests draw.
 const berlin = "CET-1CEST,M3.5.0,M10.5.0/3"
@@ -19,7 +22,7 @@ fn with_machine(time_zone: Str = "UTC", scene: fn()) {
 }
 
 // Runs a scene on a machine whose ledger, in the folder "room", has just the string A.
-fn with_ledger(size: Int = 3, installed_at: Str = "2020-01-01T08:00", scene: fn()) {
+pub fn with_ledger(size: Int = 3, installed_at: Str = "2020-01-01T08:00", scene: fn()) {
   with_machine(() => {
     notice = "journal: ledger wasn't in room, so a new empty one was created there\n"
     expect jars("add-string A {size} --at {installed_at}")
@@ -33,7 +36,7 @@ fn in_room(command: Str) -> Text { "room {command}" }
 
 fn jars(command: Str) -> CommandResult { run_command(in_room(command)) }
 
-fn enter(command: Str) { expect jars(command) == recorded }
+pub fn enter(command: Str) { expect jars(command) == recorded }
 
 fn expect_report(command: Str, lines: Str) {
   expect jars(command) == CommandResult { stdout: "{lines}\n" }
@@ -55,16 +58,16 @@ fn expect_one_after_the_other(first: Str, second: Str, reports: [Text] = full_re
 }
 
 // A change of each kind, for the ledger of `with_ledger`.
-table Write   | command: Str {
-  swap        | "swap A 3 --at 2020-06-01T10:00"
-  later_swap  | "swap A 3 --at 2020-08-01T10:00"
-  round       | "round A --at 2020-07-01T09:00 3700 5950 4100"
-  strike      | "strike A 1 --at 2020-03-01T09:00"
-  add_string  | "add-string B 2 --at 2020-06-01T10:00"
-  set_levels  | "set-levels A --warning 250 --failure 700"
-  strike_swap | "strike-swap A 3 --at 2020-06-01T10:00"
-  move_round  | "move-round A --from 2020-07-01T09:00 --to 2020-05-01T09:00"
-  import_rows | "import rows.csv"
+pub table Write | command: Str {
+  swap          | "swap A 3 --at 2020-06-01T10:00"
+  later_swap    | "swap A 3 --at 2020-08-01T10:00"
+  round         | "round A --at 2020-07-01T09:00 3700 5950 4100"
+  strike        | "strike A 1 --at 2020-03-01T09:00"
+  add_string    | "add-string B 2 --at 2020-06-01T10:00"
+  set_levels    | "set-levels A --warning 250 --failure 700"
+  strike_swap   | "strike-swap A 3 --at 2020-06-01T10:00"
+  move_round    | "move-round A --from 2020-07-01T09:00 --to 2020-05-01T09:00"
+  import_rows   | "import rows.csv"
 }
 
 // The others each need a history of their own, and so have their own tests of crashes and races.
@@ -625,13 +628,7 @@ test "whatever fails, the first string is recorded whole or not at all" with sce
 }
 
 // A failed checkpoint can leave the superseded file unemptied, which no reader looks at.
-const log_files: List<Text> = ["room/ledger.0", "room/ledger.1"]
-
-// Only a checkpoint writes down the levels of a string that hasn't had them set.
-fn has_checkpoint() -> Bool {
-  record = bytes.encode(Change { string: "A", action: :set_levels(drift.default_levels) })
-  log_files.any(file => read_file_bytes(file) is some(log) and log.contains(record))
-}
+pub const log_files: List<Text> = ["room/ledger.0", "room/ledger.1"]
 
 // Gives string A a history, and returns a round of string B that's long enough to make a checkpoint
 // due.
@@ -660,16 +657,9 @@ test "whatever fails during a checkpoint, no history is lost" with scenarios {
   })
 }
 
-// Gives string A a history, and pads the log with a long name until a swap will make a checkpoint
-// due. The next test fails if a change to the log's layout has made the padding wrong.
-fn fill_log_to_the_brink() {
-  enter_rounds()
-  enter("add-string {"Z".repeat(3700)} 1 --at 2020-01-01T08:00")
-  expect not has_checkpoint()
-}
-
 test "a swap that sets off a checkpoint is in it" with scenarios {
   with_ledger(() => {
+    enter_rounds()
     fill_log_to_the_brink()
     expect jars(Write.swap.command) == recorded
     expect has_checkpoint()
@@ -694,6 +684,7 @@ test "whatever fails, a swap that sets off a checkpoint is recorded whole or not
     with scenarios {
   set_time_limit(120s)
   with_ledger(() => {
+    enter_rounds()
     fill_log_to_the_brink()
     expect_all_or_nothing(Write.swap.command, ignored_files: log_files)
   })
@@ -702,6 +693,7 @@ test "whatever fails, a swap that sets off a checkpoint is recorded whole or not
 test "a command that runs during a checkpoint neither misses a change nor is lost" with scenarios {
   set_time_limit(120s)
   with_ledger(() => {
+    enter_rounds()
     fill_log_to_the_brink()
     expect_one_after_the_other(Write.swap.command, each(Write.round.command, "show"))
   })
@@ -720,9 +712,12 @@ test "whatever fails, a swap is struck whole or not at all, and no other with it
   with_ledger(() => {
     enter_rounds()
     enter_two_swaps()
+    end = each(LogEnd.all)
+    pad_log_to(end.offset)
 
-    // This log ends at the edge of a sector, so it's moved to the other file, as after a crash.
-    expect_all_or_nothing(Write.strike_swap.command, ignored_files: log_files)
+    // At the edge the log is moved to the other file, and no rule says which ends up as the spare.
+    ignored_files: List<Text> = if end is :sector_edge { log_files } else { [] }
+    expect_all_or_nothing(Write.strike_swap.command, ignored_files: ignored_files)
   })
 }
 
@@ -736,16 +731,10 @@ test "a swap that's struck during another command acts as if one ran after the o
   })
 }
 
-// As `fill_log_to_the_brink`, for `Write.strike_swap`.
-fn fill_log_with_swaps_to_the_brink() {
-  enter_two_swaps()
-  enter("add-string {"Z".repeat(3800)} 1 --at 2020-01-01T08:00")
-  expect not has_checkpoint()
-}
-
 test "a struck swap stays struck in the checkpoint that it sets off" with scenarios {
   with_ledger(() => {
-    fill_log_with_swaps_to_the_brink()
+    enter_two_swaps()
+    fill_log_to_the_brink()
     expect jars(Write.strike_swap.command) == recorded
     expect has_checkpoint()
     expect jars(Write.strike_swap.command) == failure(1, "position 3 has no swap at that time")
@@ -766,7 +755,8 @@ test "whatever fails, a strike-swap that sets off a checkpoint is recorded whole
     with scenarios {
   set_time_limit(120s)
   with_ledger(() => {
-    fill_log_with_swaps_to_the_brink()
+    enter_two_swaps()
+    fill_log_to_the_brink()
     expect_all_or_nothing(Write.strike_swap.command, ignored_files: log_files)
   })
 }
@@ -823,11 +813,8 @@ test "whichever files are lost, a ledger is read whole or refused, and is only a
   with_ledger(() => {
     enter_rounds()
 
-    // A long name sets off a checkpoint, which moves the records to the other file.
     is_moved = each(false, true)
-    if is_moved {
-      enter("add-string {"Z".repeat(5000)} 1 --at 2020-01-01T08:00")
-    }
+    if is_moved { set_off_checkpoint() }
 
     log_file = log_files[if is_moved { 1 } else { 0 }]
     spare_file = log_files[if is_moved { 0 } else { 1 }]
@@ -866,10 +853,8 @@ test "an earlier version's ledger gives the same reports, and takes changes to i
   with_machine(() => {
     for (name, contents) in old_ledger { write_file("room/{name}", contents) }
 
-    // A long name sets off a checkpoint, which saves the old string again.
-    if each(false, true) {
-      enter("add-string {"Z".repeat(5000)} 1 --at 2020-01-01T08:00")
-    }
+    // A checkpoint saves the old string again.
+    if each(false, true) { set_off_checkpoint() }
 
     expect_report(
       "show 'A '",
@@ -941,7 +926,7 @@ fn with_history(scene: fn()) {
   })
 }
 
-fn log_contents() -> List<List<u8>?> { log_files.map(file => read_file_bytes(file)) }
+pub fn log_contents() -> List<List<u8>?> { log_files.map(file => read_file_bytes(file)) }
 
 test "a spreadsheet and a tester's file are imported, and can be exported" with scenarios {
   with_history(() => {
@@ -1399,23 +1384,19 @@ test "once rounds are moved, every report is that of a ledger that had them at t
 }
 
 // Gives `Write.move_round` a round with one reading that becomes one with its like, and one that
-// passes a swap. If the log is to be full, a long name pads it until the move will make a
-// checkpoint due.
-fn prepare_move(is_log_full: Bool) {
+// passes a swap.
+fn prepare_move() {
   enter("round A --at 2020-05-01T09:00 1=3700")
   enter("swap A 3 --at 2020-06-01T10:00")
   enter("round A --at 2020-07-01T09:00 3700 - 4100")
-  if is_log_full {
-    enter("add-string {"Z".repeat(3785)} 1 --at 2020-01-01T08:00")
-  }
-
   expect not has_checkpoint()
 }
 
 test "a moved round stays moved, in the log or in the checkpoint that it sets off" with scenarios {
   with_ledger(() => {
     is_log_full = each(false, true)
-    prepare_move(is_log_full)
+    prepare_move()
+    if is_log_full { fill_log_to_the_brink() }
     expect jars(Write.move_round.command) == moved(2)
     expect has_checkpoint() == is_log_full
     expect jars(Write.move_round.command) == no_round
@@ -1434,7 +1415,7 @@ test "a moved round stays moved, in the log or in the checkpoint that it sets of
 test "whatever fails, the whole round is at its old time or at its new one" with scenarios {
   set_time_limit(120s)
   with_ledger(() => {
-    prepare_move(false)
+    prepare_move()
     expect_all_or_nothing(Write.move_round.command, reports: ["export"])
   })
 }
@@ -1443,7 +1424,8 @@ test "whatever fails, a move that sets off a checkpoint is recorded whole or not
     with scenarios {
   set_time_limit(120s)
   with_ledger(() => {
-    prepare_move(true)
+    prepare_move()
+    fill_log_to_the_brink()
     expect_all_or_nothing(Write.move_round.command, reports: ["export"], ignored_files: log_files)
   })
 }
@@ -1451,7 +1433,7 @@ test "whatever fails, a move that sets off a checkpoint is recorded whole or not
 test "a move and another command at once act as if one ran after the other" with scenarios {
   set_time_limit(120s)
   with_ledger(() => {
-    prepare_move(false)
+    prepare_move()
 
     // If it comes first, one round adds to the move's count, and the other stands in its way.
     second = each(
@@ -1503,7 +1485,7 @@ fn LastChange.make(self) {
       if self is :recovery { power_loss() }
       if self is not :swap { expect jars(swap) == already_recorded }
     }
-    :checkpoint => enter("add-string {"Z".repeat(5000)} 1 --at 2020-01-01T08:00")
+    :checkpoint => set_off_checkpoint()
     :old_swap => enter("swap 'A ' 1 --at 2020-06-01T10:00")
     :old_repeat => expect jars("set-levels 'A ' --warning 250 --failure 400") == already_recorded
   }
@@ -1543,7 +1525,7 @@ test "a change that's run again after any failure is as safe from damage as any 
 
 test "a repeat or a refusal adds nothing to a ledger, even just after a checkpoint" with scenarios {
   with_ledger(() => {
-    added = "add-string {"Z".repeat(each(1, 5000))} 1 --at 2020-01-01T08:00"
+    added = padding_command(each(1, checkpoint_bytes))
     enter(added)
     before = log_contents()
     expect jars(added) == already_recorded
@@ -1656,11 +1638,8 @@ test "no command writes to a ledger that lacks the file with its records" with s
   with_ledger(() => {
     prepare_import(false)
 
-    // A long name sets off a checkpoint, which moves the records to the other file.
     is_moved = each(false, true)
-    if is_moved {
-      enter("add-string {"Z".repeat(5000)} 1 --at 2020-01-01T08:00")
-    }
+    if is_moved { set_off_checkpoint() }
 
     remove_file(log_files[Int(is_moved)])
     spare_file = log_files[Int(not is_moved)]
@@ -1684,8 +1663,10 @@ test "whatever failed last, a change puts back a lost spare, and writes nothing 
     with scenarios {
   set_time_limit(120s)
   with_ledger(() => {
-    // After a power cut, the log is moved to the other file too.
+    enter_rounds()
     fill_log_to_the_brink()
+
+    // After a power cut, the log is moved to the other file too.
     if each(false, true) { power_loss() }
     simulate(() => { _ = jars(Write.swap.command) })
 

@@ -2,6 +2,9 @@ import bytes
 import ./helpers { day }
 import ./ledger { Action }
 
+// For the tests that pad a log until a checkpoint is due.
+pub const checkpoint_bytes = min_checkpoint_bytes
+
 fn record_of(action: Action) -> List<u8> { bytes.encode(Change { string: "A", action }) }
 
 test "a saved record that's unreadable or breaks a rule isn't passed over" {
