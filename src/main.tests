@@ -5,10 +5,14 @@ import server/scenarios {
   read_file, read_file_bytes, remove_file, run_command, write_file,
 }
 import ./helpers { spaces }
+import ./storage { checkpoint_bytes }
+import ./scenes/histories {
+  Month, Place, Value, Visit, enter_rounds, enter_two_swaps, enter_visits, prepare_checkpoint,
+  prepare_import, prepare_move, restore_old_ledger, start_of, tester_file, with_history,
+}
 import ./scenes/padding {
   LogEnd, fill_log_to_the_brink, has_checkpoint, pad_log_to, padding_command, set_off_checkpoint,
 }
-import ./storage { checkpoint_bytes }
 
 // The clocks go forward in March, among the months that tests draw.
 const berlin = "CET-1CEST,M3.5.0,M10.5.0/3"
@@ -34,7 +38,7 @@ pub fn with_ledger(size: Int = 3, installed_at: Str = "2020-01-01T08:00", scene:
 // The helpers all take a command without its folder.
 fn in_room(command: Str) -> Text { "room {command}" }
 
-fn jars(command: Str) -> CommandResult { run_command(in_room(command)) }
+pub fn jars(command: Str) -> CommandResult { run_command(in_room(command)) }
 
 pub fn enter(command: Str) { expect jars(command) == recorded }
 
@@ -74,12 +78,18 @@ pub table Write | command: Str {
 const simple_writes =
   Write.all.filter(write => write is not :strike_swap | :move_round | :import_rows)
 
-const recorded = CommandResult { stdout: "recorded\n" }
+pub const recorded = CommandResult { stdout: "recorded\n" }
 const already_recorded = CommandResult { stdout: "already recorded\n" }
 
 fn moved(count: Int) -> CommandResult { CommandResult { stdout: "recorded\nmoved: {count}\n" } }
 
-fn imported(outcome: Str, readings: Int, swaps: Int, repeats: Int, skipped: Int) -> CommandResult {
+pub fn imported(
+  outcome: Str,
+  readings: Int,
+  swaps: Int,
+  repeats: Int,
+  skipped: Int,
+) -> CommandResult {
   counts = "new readings: {readings}, new swaps: {swaps}, repeats: {repeats}, skipped: {skipped}"
   CommandResult { stdout: "{outcome}\n{counts}\n" }
 }
@@ -192,14 +202,6 @@ test "a round has to fit its string and what's already recorded" with scenarios 
     expect jars("round A --at 2020-03-01T09:00 3100 3.2 3300")
       == failure(2, "3.2 isn't a reading in whole micro-ohms, such as 3510 or 7=3510")
   })
-}
-
-// Enters four rounds of string A, after which position 1 is at a warning and position 3 has failed.
-fn enter_rounds() {
-  enter("round A --at 2020-02-01T09:00 3000 6000 4000")
-  enter("round A --at 2020-03-01T09:00 3020 6010 4040")
-  enter("round A --at 2020-04-01T09:00 2990 6020 3900")
-  enter("round A --at 2020-05-01T09:00 3600 5900 6400")
 }
 
 test "jars are flagged against their own baselines, worst first" with scenarios {
@@ -497,32 +499,6 @@ test "a forgotten swap can be entered behind a later one" with scenarios {
   })
 }
 
-type Place = Int where 1 <= it <= 2
-type Month = Int where 2 <= it <= 6
-type Value = Int where 1 <= it <= 9
-
-// What happened to one position at the start of a month. A swap comes before a reading.
-data Visit { is_swapped: Bool, value: Value? }
-
-fn start_of(month: Int) -> Text { "2020-0{month}-01T09:00" }
-
-// Starts a ledger in the folder, and enters each position's visits from February on.
-fn enter_visits(folder: Str, visits: [[Visit; 5]; 2]) {
-  expect run_command("{folder} add-string A 2 --at {start_of(1)}").exit_code == 0
-  for index, own in visits {
-    for at, visit in own {
-      when = "--at {start_of(at + 2)}"
-      if visit.is_swapped {
-        expect run_command("{folder} swap A {index + 1} {when}") == recorded
-      }
-
-      if visit.value is some(value) {
-        expect run_command("{folder} round A {index + 1}={value}000 {when}") == recorded
-      }
-    }
-  }
-}
-
 test "once swaps are struck, every report is that of a ledger that never had them" (
   visits: [[Visit; 5]; 2],
   strikes: [(Place, Month); 4],
@@ -630,16 +606,6 @@ test "whatever fails, the first string is recorded whole or not at all" with sce
 // A failed checkpoint can leave the superseded file unemptied, which no reader looks at.
 pub const log_files: List<Text> = ["room/ledger.0", "room/ledger.1"]
 
-// Gives string A a history, and returns a round of string B that's long enough to make a checkpoint
-// due.
-fn prepare_checkpoint() -> Text {
-  enter_rounds()
-  enter("swap A 3 --at 2020-06-01T10:00")
-  enter("add-string B 400 --at 2020-01-01T08:00")
-  expect not has_checkpoint()
-  "round B --at 2020-07-01T09:00{" {Int.max_value()}".repeat(400)}"
-}
-
 test "a ledger reads the same after a checkpoint" with scenarios {
   with_ledger(() => {
     round = prepare_checkpoint()
@@ -697,14 +663,6 @@ test "a command that runs during a checkpoint neither misses a change nor is los
     fill_log_to_the_brink()
     expect_one_after_the_other(Write.swap.command, each(Write.round.command, "show"))
   })
-}
-
-// Gives position 3 two swaps, with a reading between them. `Write.strike_swap` takes back the
-// first.
-fn enter_two_swaps() {
-  enter("swap A 3 --at 2020-06-01T10:00")
-  enter("round A --at 2020-06-15T09:00 3=6500")
-  enter("swap A 3 --at 2020-07-01T10:00")
 }
 
 test "whatever fails, a swap is struck whole or not at all, and no other with it" with scenarios {
@@ -844,14 +802,10 @@ test "whichever files are lost, a ledger is read whole or refused, and is only a
   })
 }
 
-// The version before `strike-swap` wrote this, with every kind of change that it had. Its one
-// string is called "A ", with a space.
-const old_ledger = embed "old_ledger/"
-
 test "an earlier version's ledger gives the same reports, and takes changes to its string"
     with scenarios {
   with_machine(() => {
-    for (name, contents) in old_ledger { write_file("room/{name}", contents) }
+    restore_old_ledger()
 
     // A checkpoint saves the old string again.
     if each(false, true) { set_off_checkpoint() }
@@ -891,38 +845,6 @@ test "an earlier version's ledger gives the same reports, and takes changes to i
     write_file("tester.csv", "position,milliohms\n1,3.1\n")
     expect jars("import tester.csv --string 'A ' --at 2020-07-01T09:00")
       == imported("recorded", 1, 0, 0, 0)
-  })
-}
-
-const history_file = """
-  time,string,position,event,micro_ohms,note
-  2026-07-06T09:00+00:00,A,2,reading,2900,new jar
-  2026-07-06T09:00+00:00,A,2,swap,,
-  2026-04-06T09:00+00:00,A,1,,3480,
-  2026-04-06T09:00+00:00,A,2,,5400,"bulging, order a jar"
-  2026-04-06T09:00+00:00,A,3,,,no access
-  2026-01-05T09:00+00:00,A,1,,3500,
-  2026-01-05T09:00+00:00,A,2,,3470,
-  2026-01-05T09:00+00:00,A,3,,3600,
-
-  2026-01-05T10:00+01:00,A,3,,3600,the same reading
-  2026-01-05T09:30+00:00,"UPS 2, left",1,,410,
-
-  """
-
-const tester_file = "\u{feff}Position,Volts,Milliohms,Time\r\n"
-  + "1,13.52,4.35,2026-10-05 09:03:27+00:00\r\n"
-  + "2,13.49,3,2026-10-05 09:03:59+00:00\r\n"
-  + "3,13.11,5.401,2026-10-05 09:04:31+00:00\r\n"
-
-// Runs a scene on a machine that has imported `history_file`, and has `tester_file` ready.
-fn with_history(scene: fn()) {
-  with_ledger(installed_at: "2026-01-05T08:00+00:00", () => {
-    enter("add-string 'UPS 2, left' 1 --at 2026-01-05T08:00+00:00")
-    write_file("history.csv", history_file)
-    write_file("tester.csv", tester_file)
-    expect jars("import history.csv") == imported("recorded", 7, 1, 1, 1)
-    scene()
   })
 }
 
@@ -1185,25 +1107,6 @@ test "an export gives the same reports in a ledger with only the same strings an
   })
 }
 
-// Gives `Write.import_rows` a file with a swap and readings, in two strings. If it's long, its
-// record takes several blocks of the disk, and sets off a checkpoint.
-fn prepare_import(is_long: Bool) {
-  enter("round A --at 2020-02-01T09:00 3000 6000 4000")
-  enter("add-string B 200 --at 2020-01-01T08:00")
-  var file = """
-    string,position,time,event,micro_ohms
-    A,3,2020-07-01T09:00,,2000
-    A,3,2020-06-15T10:00,swap,
-    A,3,2020-03-01T09:00,,6400
-
-    """
-  for position in 1..=if is_long { 200 } else { 1 } {
-    file.add("B,{position},2020-03-01T09:00,,3000\n")
-  }
-
-  write_file("rows.csv", file)
-}
-
 test "a long import is in the checkpoint that it sets off, and a short one is in the log"
     with scenarios {
   with_ledger(() => {
@@ -1383,15 +1286,6 @@ test "once rounds are moved, every report is that of a ledger that had them at t
   })
 }
 
-// Gives `Write.move_round` a round with one reading that becomes one with its like, and one that
-// passes a swap.
-fn prepare_move() {
-  enter("round A --at 2020-05-01T09:00 1=3700")
-  enter("swap A 3 --at 2020-06-01T10:00")
-  enter("round A --at 2020-07-01T09:00 3700 - 4100")
-  expect not has_checkpoint()
-}
-
 test "a moved round stays moved, in the log or in the checkpoint that it sets off" with scenarios {
   with_ledger(() => {
     is_log_full = each(false, true)
@@ -1472,7 +1366,7 @@ type LastChange = first_string | swap | repeat | checkpoint | recovery | old_swa
 
 fn LastChange.make(self) {
   if self is :old_swap | :old_repeat {
-    for (name, contents) in old_ledger { write_file("room/{name}", contents) }
+    restore_old_ledger()
   } else {
     expect jars("add-string A 1 --at 2020-01-01T08:00").stdout == "recorded\n"
   }
