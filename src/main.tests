@@ -11,14 +11,14 @@ import ./scenes/histories {
   prepare_import, prepare_move, restore_old_ledger, start_of, tester_file, with_history,
 }
 import ./scenes/padding {
-  LogEnd, fill_log_to_the_brink, has_checkpoint, pad_log_to, padding_command, set_off_checkpoint,
+  fill_log_to_the_brink, has_checkpoint, padding_command, set_off_checkpoint,
 }
 
 // The clocks go forward in March, among the months that tests draw.
 const berlin = "CET-1CEST,M3.5.0,M10.5.0/3"
 
 // Runs a scene on a machine with no ledger, whose clock is past the end of 2026.
-fn with_machine(time_zone: Str = "UTC", scene: fn()) {
+pub fn with_machine(time_zone: Str = "UTC", scene: fn()) {
   scenarios.run(main, autostart: false, settings: ["TZ={time_zone}"], () => {
     move_clock(24h * 365 * 5)
     scene()
@@ -51,13 +51,17 @@ const full_reports: List<Text> = ["show", "history A 1", "history A 2", "history
 
 // Tries a kill, a power cut and a failing disk at each of the command's file operations. It
 // compares the reports, and then the files once the command has been run again.
-fn expect_all_or_nothing(command: Str, reports: [Text] = full_reports, ignored_files: [Text] = []) {
+pub fn expect_all_or_nothing(
+  command: Str,
+  reports: [Text] = full_reports,
+  ignored_files: [Text] = [],
+) {
   reads = reports.map(report => in_room(report))
   check_all_or_nothing(in_room(command), reads: reads, ignored_files: ignored_files)
 }
 
 // Runs the two commands at the same time.
-fn expect_one_after_the_other(first: Str, second: Str, reports: [Text] = full_reports) {
+pub fn expect_one_after_the_other(first: Str, second: Str, reports: [Text] = full_reports) {
   check_concurrent(in_room(first), in_room(second), reads: reports.map(report => in_room(report)))
 }
 
@@ -75,7 +79,7 @@ pub table Write | command: Str {
 }
 
 // The others each need a history of their own, and so have their own tests of crashes and races.
-const simple_writes =
+pub const simple_writes =
   Write.all.filter(write => write is not :strike_swap | :move_round | :import_rows)
 
 pub const recorded = CommandResult { stdout: "recorded\n" }
@@ -580,30 +584,6 @@ test "a clock that was reset stops new entries, but not reports or corrections" 
   })
 }
 
-test "whatever fails, a change is recorded whole or not at all" with scenarios {
-  set_time_limit(120s)
-  with_ledger(() => {
-    enter_rounds()
-    expect_all_or_nothing(each(simple_writes).command)
-  })
-}
-
-test "two commands at once act as if one ran after the other" with scenarios {
-  set_time_limit(120s)
-  with_ledger(() => {
-    enter("round A --at 2020-03-01T09:00 3020 6010 4040")
-    second = each(simple_writes.map(write => write.command) + ["show"])
-    expect_one_after_the_other(Write.swap.command, second)
-  })
-}
-
-test "whatever fails, the first string is recorded whole or not at all" with scenarios {
-  with_machine(() => {
-    expect_all_or_nothing(Write.add_string.command, reports: ["show B"])
-  })
-}
-
-// A failed checkpoint can leave the superseded file unemptied, which no reader looks at.
 pub const log_files: List<Text> = ["room/ledger.0", "room/ledger.1"]
 
 test "a ledger reads the same after a checkpoint" with scenarios {
@@ -613,13 +593,6 @@ test "a ledger reads the same after a checkpoint" with scenarios {
     enter(round)
     expect has_checkpoint()
     expect [1, 2, 3].map(position => jars("history A {position}")) == before
-  })
-}
-
-test "whatever fails during a checkpoint, no history is lost" with scenarios {
-  set_time_limit(120s)
-  with_ledger(() => {
-    expect_all_or_nothing(prepare_checkpoint(), ignored_files: log_files)
   })
 }
 
@@ -646,49 +619,6 @@ test "a swap that sets off a checkpoint is in it" with scenarios {
   })
 }
 
-test "whatever fails, a swap that sets off a checkpoint is recorded whole or not at all"
-    with scenarios {
-  set_time_limit(120s)
-  with_ledger(() => {
-    enter_rounds()
-    fill_log_to_the_brink()
-    expect_all_or_nothing(Write.swap.command, ignored_files: log_files)
-  })
-}
-
-test "a command that runs during a checkpoint neither misses a change nor is lost" with scenarios {
-  set_time_limit(120s)
-  with_ledger(() => {
-    enter_rounds()
-    fill_log_to_the_brink()
-    expect_one_after_the_other(Write.swap.command, each(Write.round.command, "show"))
-  })
-}
-
-test "whatever fails, a swap is struck whole or not at all, and no other with it" with scenarios {
-  set_time_limit(120s)
-  with_ledger(() => {
-    enter_rounds()
-    enter_two_swaps()
-    end = each(LogEnd.all)
-    pad_log_to(end.offset)
-
-    // At the edge the log is moved to the other file, and no rule says which ends up as the spare.
-    ignored_files: List<Text> = if end is :sector_edge { log_files } else { [] }
-    expect_all_or_nothing(Write.strike_swap.command, ignored_files: ignored_files)
-  })
-}
-
-test "a swap that's struck during another command acts as if one ran after the other"
-    with scenarios {
-  set_time_limit(120s)
-  with_ledger(() => {
-    enter_two_swaps()
-    second = each(Write.strike_swap.command, Write.swap.command, Write.round.command, "history A 3")
-    expect_one_after_the_other(Write.strike_swap.command, second)
-  })
-}
-
 test "a struck swap stays struck in the checkpoint that it sets off" with scenarios {
   with_ledger(() => {
     enter_two_swaps()
@@ -706,16 +636,6 @@ test "a struck swap stays struck in the checkpoint that it sets off" with scenar
         jar 2: installed 2020-07-01T10:00+00:00, in service, baseline none
         """,
     )
-  })
-}
-
-test "whatever fails, a strike-swap that sets off a checkpoint is recorded whole or not at all"
-    with scenarios {
-  set_time_limit(120s)
-  with_ledger(() => {
-    enter_two_swaps()
-    fill_log_to_the_brink()
-    expect_all_or_nothing(Write.strike_swap.command, ignored_files: log_files)
   })
 }
 
@@ -1119,40 +1039,6 @@ test "a long import is in the checkpoint that it sets off, and a short one is in
   })
 }
 
-test "whatever fails, an import is recorded whole or not at all" with scenarios {
-  set_time_limit(120s)
-  with_ledger(() => {
-    prepare_import(false)
-    expect_all_or_nothing(Write.import_rows.command, reports: ["export"])
-  })
-}
-
-test "whatever fails, an import that sets off a checkpoint is recorded whole or not at all"
-    with scenarios {
-  set_time_limit(120s)
-  with_ledger(() => {
-    prepare_import(true)
-    expect_all_or_nothing(Write.import_rows.command, reports: ["export"], ignored_files: log_files)
-  })
-}
-
-test "an import and another command at once act as if one ran after the other" with scenarios {
-  set_time_limit(120s)
-  with_ledger(() => {
-    prepare_import(false)
-
-    // The swap and the round each clash with the file, so whichever comes second is refused.
-    second = each(
-      Write.import_rows.command,
-      "{Write.import_rows.command} --dry-run",
-      Write.swap.command,
-      Write.round.command,
-      "export",
-    )
-    expect_one_after_the_other(Write.import_rows.command, second, reports: ["export"])
-  })
-}
-
 fn move(from: Str, to: Str) -> CommandResult { jars("move-round A --from {from} --to {to}") }
 
 // The round of 12 February went in under 2 December, and April's is in two parts.
@@ -1303,42 +1189,6 @@ test "a moved round stays moved, in the log or in the checkpoint that it sets of
         A,3,2020-06-01T10:00+00:00,swap,,,,
         """,
     )
-  })
-}
-
-test "whatever fails, the whole round is at its old time or at its new one" with scenarios {
-  set_time_limit(120s)
-  with_ledger(() => {
-    prepare_move()
-    expect_all_or_nothing(Write.move_round.command, reports: ["export"])
-  })
-}
-
-test "whatever fails, a move that sets off a checkpoint is recorded whole or not at all"
-    with scenarios {
-  set_time_limit(120s)
-  with_ledger(() => {
-    prepare_move()
-    fill_log_to_the_brink()
-    expect_all_or_nothing(Write.move_round.command, reports: ["export"], ignored_files: log_files)
-  })
-}
-
-test "a move and another command at once act as if one ran after the other" with scenarios {
-  set_time_limit(120s)
-  with_ledger(() => {
-    prepare_move()
-
-    // If it comes first, one round adds to the move's count, and the other stands in its way.
-    second = each(
-      Write.move_round.command,
-      Write.round.command,
-      "round A --at 2020-05-01T09:00 3=4101",
-      "strike A 3 --at 2020-07-01T09:00",
-      Write.strike_swap.command,
-      "export",
-    )
-    expect_one_after_the_other(Write.move_round.command, second, reports: ["export"])
   })
 }
 
