@@ -1,18 +1,15 @@
 // These tests run the real main on a simulated machine.
 import random
 import server/scenarios {
-  CommandResult, check_all_or_nothing, check_concurrent, main_host, move_clock, power_loss,
-  read_file, read_file_bytes, remove_file, run_command, write_file,
+  CommandResult, check_all_or_nothing, check_concurrent, move_clock, read_file_bytes, run_command,
+  write_file,
 }
 import ./helpers { spaces }
-import ./storage { checkpoint_bytes }
 import ./scenes/histories {
   Month, Place, Value, Visit, enter_rounds, enter_two_swaps, enter_visits, prepare_checkpoint,
   prepare_import, prepare_move, restore_old_ledger, start_of, tester_file, with_history,
 }
-import ./scenes/padding {
-  fill_log_to_the_brink, has_checkpoint, padding_command, set_off_checkpoint,
-}
+import ./scenes/padding { fill_log_to_the_brink, has_checkpoint, set_off_checkpoint }
 
 // The clocks go forward in March, among the months that tests draw.
 const berlin = "CET-1CEST,M3.5.0,M10.5.0/3"
@@ -47,7 +44,7 @@ fn expect_report(command: Str, lines: Str) {
 }
 
 // Between them, these print all that the ledger holds of string A.
-const full_reports: List<Text> = ["show", "history A 1", "history A 2", "history A 3"]
+pub const full_reports: List<Text> = ["show", "history A 1", "history A 2", "history A 3"]
 
 // Tries a kill, a power cut and a failing disk at each of the command's file operations. It
 // compares the reports, and then the files once the command has been run again.
@@ -83,7 +80,7 @@ pub const simple_writes =
   Write.all.filter(write => write is not :strike_swap | :move_round | :import_rows)
 
 pub const recorded = CommandResult { stdout: "recorded\n" }
-const already_recorded = CommandResult { stdout: "already recorded\n" }
+pub const already_recorded = CommandResult { stdout: "already recorded\n" }
 
 fn moved(count: Int) -> CommandResult { CommandResult { stdout: "recorded\nmoved: {count}\n" } }
 
@@ -108,14 +105,14 @@ fn bad_time(option: Str) -> CommandResult {
   failure(2, "{option} isn't a time such as 2027-01-05T09:30 or 2027-01-05T09:30+01:00")
 }
 
-fn lacks(number: Int) -> CommandResult {
+pub fn lacks(number: Int) -> CommandResult {
   failure(3, "the ledger can't be opened: its file ledger.{number} is missing")
 }
 
 const no_round = failure(1, "the string has no reading at the time given by --from")
 const same_minute = failure(2, "--to is the same minute as --from")
-const no_ledger = failure(3, "there's no ledger in that folder (add-string starts one)")
-const damaged = failure(3, "the ledger can't be opened: the journal is damaged")
+pub const no_ledger = failure(3, "there's no ledger in that folder (add-string starts one)")
+pub const damaged = failure(3, "the ledger can't be opened: the journal is damaged")
 
 test "a later run knows what an earlier one recorded" with scenarios {
   with_ledger(() => {
@@ -180,15 +177,6 @@ test "a new name may have any white space inside it, but none at either end" wit
     }
 
     expect jars("add-string 'UPS{space}à' 2 --at 2020-01-01T08:00").stdout == "recorded\n"
-  })
-}
-
-test "a mistyped folder doesn't become a ledger" with scenarios {
-  with_ledger(() => {
-    write_file("other/notes", "")
-    folder = each("missing", "other")
-    expect run_command("{folder} swap A 1 --at 2020-03-01T10:00") == no_ledger
-    expect read_file("{folder}/ledger.0") is none
   })
 }
 
@@ -636,89 +624,6 @@ test "a struck swap stays struck in the checkpoint that it sets off" with scenar
         jar 2: installed 2020-07-01T10:00+00:00, in service, baseline none
         """,
     )
-  })
-}
-
-test "a damaged ledger is refused, and left as it is" with scenarios {
-  with_ledger(() => {
-    enter_rounds()
-    var log = read_file_bytes("room/ledger.0") else panic("the log starts in this file")
-    log[each(5, 35, 80, 150)] ^= 4
-    write_file("room/ledger.0", log)
-
-    expect jars("flags") == damaged
-    expect jars("swap A 1 --at 2020-06-01T10:00").exit_code == 3
-    expect read_file_bytes("room/ledger.0") == log
-  })
-}
-
-test "damage to the last round doesn't pass for a ledger that never had it" with scenarios {
-  size = each(41, 42, 43)
-  with_ledger(size, installed_at: "2026-01-05T08:00", () => {
-    enter("round A --at 2026-01-05T09:00{" 3500".repeat(size)}")
-    enter("round A --at 2026-04-06T09:00 5600{" 3500".repeat(size - 1)}")
-    expect jars("flags").stdout.contains("1 failure")
-
-    var log = read_file_bytes("room/ledger.0") else panic("the log starts in this file")
-    log[400] = 'X'
-    write_file("room/ledger.0", log)
-    expect jars("flags") == damaged
-    expect jars("swap A 1 --at 2026-06-01T10:00").exit_code == 3
-    expect read_file_bytes("room/ledger.0") == log
-  })
-}
-
-test "a ledger that was copied without its second file isn't taken for no ledger" with scenarios {
-  with_ledger(() => {
-    enter_rounds()
-    remove_file("room/ledger.1")
-    expect jars("flags") == lacks(1)
-  })
-}
-
-type Fate = kept | emptied | removed
-
-fn Fate.befall(self, file: Str) {
-  match self {
-    :kept => {}
-    :emptied => write_file(file, "")
-    :removed => remove_file(file)
-  }
-}
-
-test "whichever files are lost, a ledger is read whole or refused, and is only absent if it's empty"
-    with scenarios {
-  with_ledger(() => {
-    enter_rounds()
-
-    is_moved = each(false, true)
-    if is_moved { set_off_checkpoint() }
-
-    log_file = log_files[if is_moved { 1 } else { 0 }]
-    spare_file = log_files[if is_moved { 0 } else { 1 }]
-    expect (read_file_bytes(log_file) else []).size > (read_file_bytes(spare_file) else []).size
-
-    report = each("flags A", "show A", "history A 3")
-    intact = jars(report)
-    log = each(Fate.all)
-    spare = each(Fate.all)
-    log.befall(log_file)
-    spare.befall(spare_file)
-
-    answer = jars(report)
-    if log is :kept and spare is not :removed {
-      expect answer == intact
-    } else if log is :kept or spare is :kept {
-      expect answer.exit_code == 3 and answer.stdout == ""
-      expect answer.stderr.starts_with("jars: the ledger can't be opened: ")
-    } else {
-      expect answer == no_ledger
-    }
-
-    // Nothing starts a new ledger over what's left of the old one.
-    added = jars("add-string B 1 --at 2020-01-01T08:00")
-    expect added.exit_code == if log is not :kept and spare is :kept { 3 } else { 0 }
-    if log is :kept { expect jars(report) == intact }
   })
 }
 
@@ -1192,92 +1097,6 @@ test "a moved round stays moved, in the log or in the checkpoint that it sets of
   })
 }
 
-// Changes each byte of the ledger's files in turn, apart from those inside a run of equal ones.
-fn expect_no_silent_damage(change: fn(u8) -> u8) {
-  intact = (jars("show"), jars("export"))
-  expect intact.0.exit_code == 0
-  for file in log_files {
-    whole = read_file_bytes(file) else panic("a ledger has both files")
-    for at, byte in whole {
-      if whole.get(at - 1) == byte and whole.get(at + 1) == byte { continue }
-      var changed = copy whole
-      changed[at] = change(byte)
-      write_file(file, changed)
-      shown = jars("show")
-      if shown != damaged { expect (shown, jars("export")) == intact }
-    }
-
-    write_file(file, whole)
-  }
-}
-
-// What last made the ledger say "recorded" or "already recorded".
-type LastChange = first_string | swap | repeat | checkpoint | recovery | old_swap | old_repeat
-
-fn LastChange.make(self) {
-  if self is :old_swap | :old_repeat {
-    restore_old_ledger()
-  } else {
-    expect jars("add-string A 1 --at 2020-01-01T08:00").stdout == "recorded\n"
-  }
-
-  match self {
-    :first_string => {}
-    :swap | :repeat | :recovery => {
-      swap = "swap A 1 --at 2020-06-01T10:00"
-      enter(swap)
-      if self is :recovery { power_loss() }
-      if self is not :swap { expect jars(swap) == already_recorded }
-    }
-    :checkpoint => set_off_checkpoint()
-    :old_swap => enter("swap 'A ' 1 --at 2020-06-01T10:00")
-    :old_repeat => expect jars("set-levels 'A ' --warning 250 --failure 400") == already_recorded
-  }
-}
-
-test "one changed byte leaves the reports as they were, or has the ledger refused as damaged"
-    with scenarios {
-  set_time_limit(120s)
-  with_machine(() => {
-    each(LastChange.all).make()
-    if each(false, true) { power_loss() }
-    expect_no_silent_damage(byte => byte ^ 1)
-
-    // A zero looks like a write that was lost, and a line break like the end of a record.
-    for other in "\u{0}\n".bytes { expect_no_silent_damage(_ => other) }
-  })
-}
-
-test "a change that's run again after any failure is as safe from damage as any other"
-    with scenarios {
-  set_time_limit(120s)
-  with_ledger(() => {
-    enter("round A --at 2020-03-01T09:00 1=3000")
-    write = each(Write.swap, Write.strike)
-    simulate(() => { _ = jars(write.command) })
-    again = jars(write.command)
-    if again.exit_code != 0 {
-      // The log may say first that it dropped a torn write.
-      expect write is :strike and again.exit_code == 1
-      expect again.stderr.ends_with("jars: position 1 has no reading at that time\n")
-    }
-
-    power_loss()
-    expect_no_silent_damage(byte => byte ^ 1)
-  })
-}
-
-test "a repeat or a refusal adds nothing to a ledger, even just after a checkpoint" with scenarios {
-  with_ledger(() => {
-    added = padding_command(each(1, checkpoint_bytes))
-    enter(added)
-    before = log_contents()
-    expect jars(added) == already_recorded
-    expect jars("swap B 1 --at 2020-03-01T10:00").exit_code == 1
-    expect log_contents() == before
-  })
-}
-
 // The new jar in position 1 reads 2500 and then 3900, which would be ok for its predecessor.
 const year_file = """
   position,time,micro_ohms,Event{" "}
@@ -1361,78 +1180,5 @@ test "a reading in its swap's second is the new jar's, and an ordinary note is s
         3 jars: 1 failure, 1 warning, 1 ok, 0 not measured
         """,
     )
-  })
-}
-
-test "a refused change doesn't leave an empty file in place of the missing records" with scenarios {
-  with_ledger(() => {
-    write_file("copy/ledger.1", "\n{"-".repeat(62)}\n")
-    expect run_command("copy swap A 1 --at 2020-02-01T09:00+00:00") == lacks(0)
-    expect read_file_bytes("copy/ledger.0") is none
-    expect run_command("copy flags") == lacks(0)
-  })
-}
-
-fn files_in(folder: Str) -> List<(Text, List<u8>)> {
-  files = main_host().edit_disk(disk => disk.files.map((path, contents) => (path, contents)))
-  files.filter(file => file.0.starts_with("{folder}/"))
-}
-
-test "no command writes to a ledger that lacks the file with its records" with scenarios {
-  with_ledger(() => {
-    prepare_import(false)
-
-    is_moved = each(false, true)
-    if is_moved { set_off_checkpoint() }
-
-    remove_file(log_files[Int(is_moved)])
-    spare_file = log_files[Int(not is_moved)]
-
-    // The spare may have a changed byte too.
-    var spare = read_file_bytes(spare_file) else panic("a ledger has both files")
-    if each(none, 0, 1, 63) is some(at) { spare[at] = '1' }
-    write_file(spare_file, spare)
-
-    before = files_in("room")
-    expect before == [(spare_file, spare)]
-    others: List<Text> = ["{Write.import_rows.command} --dry-run", "flags", "export"]
-    for command in Write.all.map(write => write.command) + others + full_reports {
-      expect jars(command) == lacks(Int(is_moved))
-      expect files_in("room") == before
-    }
-  })
-}
-
-test "whatever failed last, a change puts back a lost spare, and writes nothing if the records are lost"
-    with scenarios {
-  set_time_limit(120s)
-  with_ledger(() => {
-    enter_rounds()
-    fill_log_to_the_brink()
-
-    // After a power cut, the log is moved to the other file too.
-    if each(false, true) { power_loss() }
-    simulate(() => { _ = jars(Write.swap.command) })
-
-    // The files are read first, since the power may be cut after the export.
-    files = log_contents()
-    intact = jars("export")
-    var spares = 0
-    for kept, found in files {
-      contents = found else panic("a ledger has both files")
-      folder = "copy{kept}"
-      write_file("{folder}/ledger.{kept}", contents)
-      before = files_in(folder)
-      answer = run_command("{folder} set-levels A --warning 200 --failure 500")
-      if answer.exit_code == 0 {
-        expect run_command("{folder} export") == intact
-        spares += 1
-      } else {
-        expect answer == if contents.is_empty() { no_ledger } else { lacks(1 - kept) }
-        expect files_in(folder) == before
-      }
-    }
-
-    expect spares > 0
   })
 }
