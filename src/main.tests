@@ -6,10 +6,8 @@ import server/scenarios {
 }
 import ./helpers { spaces }
 import ./scenes/histories {
-  Month, Place, Value, Visit, enter_rounds, enter_two_swaps, enter_visits, prepare_checkpoint,
-  prepare_import, prepare_move, restore_old_ledger, start_of, tester_file, with_history,
+  Month, Place, Value, Visit, enter_rounds, enter_visits, start_of, tester_file, with_history,
 }
-import ./scenes/padding { fill_log_to_the_brink, has_checkpoint, set_off_checkpoint }
 
 // The clocks go forward in March, among the months that tests draw.
 const berlin = "CET-1CEST,M3.5.0,M10.5.0/3"
@@ -39,7 +37,7 @@ pub fn jars(command: Str) -> CommandResult { run_command(in_room(command)) }
 
 pub fn enter(command: Str) { expect jars(command) == recorded }
 
-fn expect_report(command: Str, lines: Str) {
+pub fn expect_report(command: Str, lines: Str) {
   expect jars(command) == CommandResult { stdout: "{lines}\n" }
 }
 
@@ -82,7 +80,7 @@ pub const simple_writes =
 pub const recorded = CommandResult { stdout: "recorded\n" }
 pub const already_recorded = CommandResult { stdout: "already recorded\n" }
 
-fn moved(count: Int) -> CommandResult { CommandResult { stdout: "recorded\nmoved: {count}\n" } }
+pub fn moved(count: Int) -> CommandResult { CommandResult { stdout: "recorded\nmoved: {count}\n" } }
 
 pub fn imported(
   outcome: Str,
@@ -95,11 +93,11 @@ pub fn imported(
   CommandResult { stdout: "{outcome}\n{counts}\n" }
 }
 
-fn failure(exit_code: Int, message: Str) -> CommandResult {
+pub fn failure(exit_code: Int, message: Str) -> CommandResult {
   CommandResult { exit_code, stderr: "jars: {message}\n" }
 }
 
-fn no_string(name: Str) -> CommandResult { failure(1, "there's no string called {name}") }
+pub fn no_string(name: Str) -> CommandResult { failure(1, "there's no string called {name}") }
 
 fn bad_time(option: Str) -> CommandResult {
   failure(2, "{option} isn't a time such as 2027-01-05T09:30 or 2027-01-05T09:30+01:00")
@@ -109,7 +107,7 @@ pub fn lacks(number: Int) -> CommandResult {
   failure(3, "the ledger can't be opened: its file ledger.{number} is missing")
 }
 
-const no_round = failure(1, "the string has no reading at the time given by --from")
+pub const no_round = failure(1, "the string has no reading at the time given by --from")
 const same_minute = failure(2, "--to is the same minute as --from")
 pub const no_ledger = failure(3, "there's no ledger in that folder (add-string starts one)")
 pub const damaged = failure(3, "the ledger can't be opened: the journal is damaged")
@@ -574,105 +572,6 @@ test "a clock that was reset stops new entries, but not reports or corrections" 
 
 pub const log_files: List<Text> = ["room/ledger.0", "room/ledger.1"]
 
-test "a ledger reads the same after a checkpoint" with scenarios {
-  with_ledger(() => {
-    round = prepare_checkpoint()
-    before = [1, 2, 3].map(position => jars("history A {position}"))
-    enter(round)
-    expect has_checkpoint()
-    expect [1, 2, 3].map(position => jars("history A {position}")) == before
-  })
-}
-
-test "a swap that sets off a checkpoint is in it" with scenarios {
-  with_ledger(() => {
-    enter_rounds()
-    fill_log_to_the_brink()
-    expect jars(Write.swap.command) == recorded
-    expect has_checkpoint()
-    expect_report(
-      "history A 3",
-      """
-        jar 1: installed 2020-01-01T08:00+00:00, retired 2020-06-01T10:00+00:00, baseline 3900
-        measured                reading  drift  flag
-        2020-02-01T09:00+00:00     4000    +25  ok
-        2020-03-01T09:00+00:00     4040    +35  ok
-        2020-04-01T09:00+00:00     3900      0  ok
-        2020-05-01T09:00+00:00     6400   +641  failure
-
-        jar 2: installed 2020-06-01T10:00+00:00, in service, baseline none
-        """,
-    )
-    expect jars(Write.swap.command) == already_recorded
-  })
-}
-
-test "a struck swap stays struck in the checkpoint that it sets off" with scenarios {
-  with_ledger(() => {
-    enter_two_swaps()
-    fill_log_to_the_brink()
-    expect jars(Write.strike_swap.command) == recorded
-    expect has_checkpoint()
-    expect jars(Write.strike_swap.command) == failure(1, "position 3 has no swap at that time")
-    expect_report(
-      "history A 3",
-      """
-        jar 1: installed 2020-01-01T08:00+00:00, retired 2020-07-01T10:00+00:00, baseline ~6500
-        measured                reading  drift  flag
-        2020-06-15T09:00+00:00     6500      0  ok
-
-        jar 2: installed 2020-07-01T10:00+00:00, in service, baseline none
-        """,
-    )
-  })
-}
-
-test "an earlier version's ledger gives the same reports, and takes changes to its string"
-    with scenarios {
-  with_machine(() => {
-    restore_old_ledger()
-
-    // A checkpoint saves the old string again.
-    if each(false, true) { set_off_checkpoint() }
-
-    expect_report(
-      "show 'A '",
-      """
-        A : warning at +250, failure at +400 permille
-        string  position  measured                baseline  latest  drift  flag
-        A              1  2020-04-01T09:00+00:00     ~5800    5800      0  ok
-        1 jar: 0 failure, 0 warning, 1 ok, 0 not measured
-        """,
-    )
-    expect_report(
-      "history 'A ' 1",
-      """
-        jar 1: installed 2020-01-01T08:00+00:00, retired 2020-03-01T10:00+00:00, baseline ~3500
-        measured                reading  drift  flag
-        2020-02-01T09:03+00:00     3500      0  ok
-
-        jar 2: installed 2020-03-01T10:00+00:00, in service, baseline ~5800
-        measured                reading  drift  flag
-        2020-04-01T09:00+00:00     5800      0  ok
-        """,
-    )
-
-    enter("strike-swap 'A ' 1 --at 2020-03-01T10:00")
-    enter("strike 'A ' 1 --at 2020-04-01T09:00")
-    enter("round 'A ' --at 2020-04-01T09:00 5250")
-    enter("set-levels 'A ' --warning 200 --failure 600")
-    expect jars("flags 'A '").stdout.contains("~3500    5250   +500  warning")
-    enter("swap 'A ' 1 --at 2020-05-01T10:00")
-    expect jars("flags A") == no_string("A")
-
-    write_file("own.csv", jars("export").stdout + "A ,1,2020-06-01T09:00,,3000,,,\n")
-    expect jars("import own.csv") == imported("recorded", 1, 0, 3, 0)
-    write_file("tester.csv", "position,milliohms\n1,3.1\n")
-    expect jars("import tester.csv --string 'A ' --at 2020-07-01T09:00")
-      == imported("recorded", 1, 0, 0, 0)
-  })
-}
-
 pub fn log_contents() -> List<List<u8>?> { log_files.map(file => read_file_bytes(file)) }
 
 test "a spreadsheet and a tester's file are imported, and can be exported" with scenarios {
@@ -932,18 +831,6 @@ test "an export gives the same reports in a ledger with only the same strings an
   })
 }
 
-test "a long import is in the checkpoint that it sets off, and a short one is in the log"
-    with scenarios {
-  with_ledger(() => {
-    is_long = each(false, true)
-    prepare_import(is_long)
-    readings = if is_long { 202 } else { 3 }
-    expect jars(Write.import_rows.command) == imported("recorded", readings, 1, 0, 0)
-    expect has_checkpoint() == is_long
-    expect jars(Write.import_rows.command) == imported("already recorded", 0, 0, readings + 1, 0)
-  })
-}
-
 fn move(from: Str, to: Str) -> CommandResult { jars("move-round A --from {from} --to {to}") }
 
 // The round of 12 February went in under 2 December, and April's is in two parts.
@@ -1074,26 +961,6 @@ test "once rounds are moved, every report is that of a ledger that had them at t
     for report in ["flags", "show", "history A 1", "history A 2", "export"] {
       expect jars(report) == CommandResult { stdout: run_command("twin {report}").stdout }
     }
-  })
-}
-
-test "a moved round stays moved, in the log or in the checkpoint that it sets off" with scenarios {
-  with_ledger(() => {
-    is_log_full = each(false, true)
-    prepare_move()
-    if is_log_full { fill_log_to_the_brink() }
-    expect jars(Write.move_round.command) == moved(2)
-    expect has_checkpoint() == is_log_full
-    expect jars(Write.move_round.command) == no_round
-    expect_report(
-      "export",
-      """
-        string,position,time,event,micro_ohms,baseline,drift,flag
-        A,1,2020-05-01T09:00+00:00,reading,3700,3700,0,ok
-        A,3,2020-05-01T09:00+00:00,reading,4100,4100,0,ok
-        A,3,2020-06-01T10:00+00:00,swap,,,,
-        """,
-    )
   })
 }
 
