@@ -1,12 +1,9 @@
 // These tests run the real main on a simulated machine.
 import server/scenarios {
   CommandResult, check_all_or_nothing, check_concurrent, move_clock, read_file_bytes, run_command,
-  write_file,
 }
 import ./helpers { spaces }
-import ./scenes/histories {
-  Month, Place, Visit, enter_rounds, enter_visits, start_of, with_history,
-}
+import ./scenes/histories { enter_rounds }
 
 // The clocks go forward in March, among the months that tests draw.
 pub const berlin = "CET-1CEST,M3.5.0,M10.5.0/3"
@@ -98,7 +95,7 @@ pub fn failure(exit_code: Int, message: Str) -> CommandResult {
 
 pub fn no_string(name: Str) -> CommandResult { failure(1, "there's no string called {name}") }
 
-fn bad_time(option: Str) -> CommandResult {
+pub fn bad_time(option: Str) -> CommandResult {
   failure(2, "{option} isn't a time such as 2027-01-05T09:30 or 2027-01-05T09:30+01:00")
 }
 
@@ -107,7 +104,7 @@ pub fn lacks(number: Int) -> CommandResult {
 }
 
 pub const no_round = failure(1, "the string has no reading at the time given by --from")
-const same_minute = failure(2, "--to is the same minute as --from")
+pub const same_minute = failure(2, "--to is the same minute as --from")
 pub const no_ledger = failure(3, "there's no ledger in that folder (add-string starts one)")
 pub const damaged = failure(3, "the ledger can't be opened: the journal is damaged")
 
@@ -392,124 +389,6 @@ test "an export covers the strings that show does, and only quotes a comma or a 
   })
 }
 
-test "a swap that was forgotten until after the round can be put right" with scenarios {
-  with_ledger(() => {
-    enter_rounds()
-    swap = "swap A 3 --at 2020-04-20T10:00"
-    reason = "the jar in position 3 has a reading at 2020-05-01T09:00+00:00"
-    expect jars(swap) == failure(1, "{reason}. If that's of the new jar, strike it first")
-
-    enter("strike A 3 --at 2020-05-01T09:00")
-    expect jars("strike A 3 --at 2020-05-01T09:00")
-      == failure(1, "position 3 has no reading at that time")
-    enter(swap)
-    enter("round A --at 2020-05-01T09:00 3=6400")
-    expect jars("history A 3").stdout.contains("in service, baseline ~6400")
-  })
-}
-
-test "a failed jar that a mistaken swap hid is flagged once the swap is struck" with scenarios {
-  with_ledger(size: 2, installed_at: "2026-01-05T08:00+00:00", () => {
-    enter("round A --at 2026-01-05T09:00+00:00 3500 3500")
-    enter("swap A 1 --at 2026-04-07T09:30+00:00")
-    enter("round A --at 2026-07-06T09:00+00:00 5800 3520")
-    expect_report("flags", "2 jars: 0 failure, 0 warning, 2 ok, 0 not measured")
-
-    enter("strike-swap A 1 --at 2026-04-07T09:30+00:00")
-    expect_report(
-      "flags",
-      """
-        string  position  measured                baseline  latest  drift  flag
-        A              1  2026-07-06T09:00+00:00     ~3500    5800   +657  failure
-        2 jars: 1 failure, 0 warning, 1 ok, 0 not measured
-        """,
-    )
-  })
-}
-
-// The next two tests follow README.md's steps.
-
-test "a swap at the wrong position can be moved to the right one" with scenarios {
-  with_ledger(() => {
-    enter("round A --at 2020-02-01T09:00 3500 5000 -")
-    enter("swap A 1 --at 2020-04-07T09:30")
-    enter("round A --at 2020-07-06T09:00 5800 3400 -")
-
-    enter("strike-swap A 1 --at 2020-04-07T09:30")
-    enter("strike A 2 --at 2020-07-06T09:00")
-    enter("swap A 2 --at 2020-04-07T09:30")
-    enter("round A --at 2020-07-06T09:00 2=3400")
-    expect_report(
-      "show",
-      """
-        A: warning at +200, failure at +500 permille
-        string  position  measured                baseline  latest  drift  flag
-        A              1  2020-07-06T09:00+00:00     ~3500    5800   +657  failure
-        A              2  2020-07-06T09:00+00:00     ~3400    3400      0  ok
-        A              3  never
-        3 jars: 1 failure, 0 warning, 1 ok, 1 not measured
-        """,
-    )
-  })
-}
-
-test "a forgotten swap can be entered behind a later one" with scenarios {
-  with_ledger(() => {
-    enter("round A --at 2020-02-01T09:00 1=5000")
-    enter("round A --at 2020-04-01T09:00 1=3000")
-    enter("swap A 1 --at 2020-05-01T10:00")
-    enter("round A --at 2020-06-01T09:00 1=3400")
-    forgotten = "swap A 1 --at 2020-03-01T10:00"
-    expect jars(forgotten).exit_code == 1
-
-    enter("strike-swap A 1 --at 2020-05-01T10:00")
-    enter("strike A 1 --at 2020-04-01T09:00")
-    enter("strike A 1 --at 2020-06-01T09:00")
-    enter(forgotten)
-    enter("swap A 1 --at 2020-05-01T10:00")
-    enter("round A --at 2020-04-01T09:00 1=3000")
-    enter("round A --at 2020-06-01T09:00 1=3400")
-    expect_report(
-      "history A 1",
-      """
-        jar 1: installed 2020-01-01T08:00+00:00, retired 2020-03-01T10:00+00:00, baseline ~5000
-        measured                reading  drift  flag
-        2020-02-01T09:00+00:00     5000      0  ok
-
-        jar 2: installed 2020-03-01T10:00+00:00, retired 2020-05-01T10:00+00:00, baseline ~3000
-        measured                reading  drift  flag
-        2020-04-01T09:00+00:00     3000      0  ok
-
-        jar 3: installed 2020-05-01T10:00+00:00, in service, baseline ~3400
-        measured                reading  drift  flag
-        2020-06-01T09:00+00:00     3400      0  ok
-        """,
-    )
-  })
-}
-
-test "once swaps are struck, every report is that of a ledger that never had them" (
-  visits: [[Visit; 5]; 2],
-  strikes: [(Place, Month); 4],
-) with scenarios {
-  with_machine(() => {
-    enter_visits("room", visits)
-    var left = visits
-    for (place, month) in strikes {
-      edit visit = left[place - 1][month - 2]
-      struck = jars("strike-swap A {place} --at {start_of(month)}")
-      expect (struck.exit_code, struck.stdout)
-        == if visit.is_swapped { (0, "recorded\n") } else { (1, "") }
-      visit.is_swapped = false
-    }
-
-    enter_visits("twin", left)
-    for report in ["flags", "show", "history A 1", "history A 2"] {
-      expect jars(report) == CommandResult { stdout: run_command("twin {report}").stdout }
-    }
-  })
-}
-
 test "each string has its own levels, and failures are listed before greater warnings"
     with scenarios {
   with_ledger(() => {
@@ -572,136 +451,3 @@ test "a clock that was reset stops new entries, but not reports or corrections" 
 pub const log_files: List<Text> = ["room/ledger.0", "room/ledger.1"]
 
 pub fn log_contents() -> List<List<u8>?> { log_files.map(file => read_file_bytes(file)) }
-
-fn move(from: Str, to: Str) -> CommandResult { jars("move-round A --from {from} --to {to}") }
-
-// The round of 12 February went in under 2 December, and April's is in two parts.
-const misdated_file = """
-  position,time,micro_ohms
-  1,2026-01-05T09:00+00:00,3500
-  2,2026-01-05T09:00+00:00,3600
-  3,2026-01-05T09:00+00:00,3550
-  1,2026-03-02T09:00+00:00,3510
-  2,2026-03-02T09:00+00:00,3610
-  3,2026-03-02T09:00+00:00,3560
-  1,2026-04-06T09:00+00:00,3510
-  2,2026-04-06T09:00+00:00,5600
-  1,2026-04-06T21:00+00:00,3510
-  3,2026-04-06T21:00+00:00,3570
-  1,2026-12-02T09:00+00:00,3400
-  2,2026-12-02T09:00+00:00,3590
-  """
-
-test "a failure that a misdated round hid is flagged once the round is moved" with scenarios {
-  with_ledger(installed_at: "2026-01-05T08:00+00:00", () => {
-    write_file("rounds.csv", misdated_file)
-    expect jars("import rounds.csv --string A") == imported("recorded", 12, 0, 0, 0)
-    expect_report("flags", "3 jars: 0 failure, 0 warning, 3 ok, 0 not measured")
-
-    expect move("2026-04-06T21:00+00:00", "2026-03-02T09:00+00:00")
-      == failure(1, "position 3 already has a reading of 3560 at that time")
-    expect move("2026-12-02T09:00+00:00", "2026-12-02T10:00+01:00") == same_minute
-    expect move("2026-12-02T09:00+00:00", "2026-02-12T09:00+00:00") == moved(2)
-    expect move("2026-12-02T09:00+00:00", "2026-02-12T09:00+00:00") == no_round
-    expect move("2026-04-06T21:00+00:00", "2026-04-06T09:00+00:00") == moved(2)
-    expect_report(
-      "export",
-      """
-        string,position,time,event,micro_ohms,baseline,drift,flag
-        A,1,2026-01-05T09:00+00:00,reading,3500,3400,29,ok
-        A,1,2026-02-12T09:00+00:00,reading,3400,3400,0,ok
-        A,1,2026-03-02T09:00+00:00,reading,3510,3400,32,ok
-        A,1,2026-04-06T09:00+00:00,reading,3510,3400,32,ok
-        A,2,2026-01-05T09:00+00:00,reading,3600,3590,2,ok
-        A,2,2026-02-12T09:00+00:00,reading,3590,3590,0,ok
-        A,2,2026-03-02T09:00+00:00,reading,3610,3590,5,ok
-        A,2,2026-04-06T09:00+00:00,reading,5600,3590,559,failure
-        A,3,2026-01-05T09:00+00:00,reading,3550,3550,0,ok
-        A,3,2026-03-02T09:00+00:00,reading,3560,3550,2,ok
-        A,3,2026-04-06T09:00+00:00,reading,3570,3550,5,ok
-        """,
-    )
-    expect jars("flags").stdout.ends_with("3 jars: 1 failure, 0 warning, 2 ok, 0 not measured\n")
-  })
-}
-
-test "a move that's refused, or has a bad argument, writes nothing" with scenarios {
-  with_ledger(() => {
-    enter_rounds()
-    before = log_contents()
-    (from, to) = ("2020-05-01T09:00", "2020-01-05T09:00")
-    expect jars("move-round B --from {from} --to {to}") == no_string("B")
-    expect move("2020-05-01T09:01", to) == no_round
-    expect move(from, "2020-01-01T07:59") == failure(1, "position 1 had no jar yet at that time")
-    expect run_command("missing move-round A --from {from} --to {to}")
-      == run_command("missing flags")
-
-    for bad in ["2020-05-01", "2020-05-01T09:0", "2020-05-01T09:00:00"] {
-      expect move(bad, to) == bad_time("--from")
-      expect move(from, bad) == bad_time("--to")
-    }
-
-    future = move(from, "2920-01-01T09:00")
-    expect future.exit_code == 2 and future.stderr.starts_with("jars: --to is in the future")
-    expect move(to, to) == same_minute
-    expect jars("move-round A --from {from}").exit_code == 2
-    expect jars("move-round A --to {to}").exit_code == 2
-    expect log_contents() == before
-  })
-}
-
-test "a round that was entered while the clock was ahead can be moved back" with scenarios {
-  with_ledger(() => {
-    move_clock(24h * 365 * 30)
-    enter("round A --at 2040-02-01T09:00 3000 6000 4000")
-    move_clock(24h * 365 * -30)
-    expect move("2040-02-01T09:00", "2020-02-01T09:00") == moved(3)
-  })
-}
-
-test "importing a file again brings a moved round back at the file's time" with scenarios {
-  with_history(() => {
-    expect move("2026-04-06T09:00", "2026-06-04T09:00") == moved(2)
-    expect jars("import history.csv") == imported("recorded", 2, 0, 7, 1)
-  })
-}
-
-test "once rounds are moved, every report is that of a ledger that had them at the right times" (
-  visits: [[Visit; 5]; 2],
-  moves: [(Month, Month); 4],
-) with scenarios {
-  set_time_limit(120s)
-  with_machine(time_zone: berlin, () => {
-    // With only two values, a reading meets its like as often as another.
-    var right = visits
-    for edit own in right {
-      for edit visit in own { visit.value = visit.value.map(value => 1 + value % 2) }
-    }
-
-    enter_visits("room", right)
-    for (from, to) in moves {
-      answer = move(start_of(from), start_of(to))
-      pairs = right.map(own => (own[from - 2].value, own[to - 2].value))
-      count = pairs.count(pair => pair.0 is not none)
-      clash = pairs.find_where(pair => pair is (some(a), some(b)) and a != b)
-      if from == to {
-        expect answer == same_minute
-      } else if count == 0 {
-        expect answer == no_round
-      } else if clash is some(index) {
-        expect answer.exit_code == 1 and answer.stdout == ""
-        expect answer.stderr.starts_with("jars: position {index + 1} already has a reading")
-      } else {
-        expect answer == moved(count)
-        for edit own in right {
-          if own[from - 2].value.take() is some(value) { own[to - 2].value = value }
-        }
-      }
-    }
-
-    enter_visits("twin", right)
-    for report in ["flags", "show", "history A 1", "history A 2", "export"] {
-      expect jars(report) == CommandResult { stdout: run_command("twin {report}").stdout }
-    }
-  })
-}
