@@ -1,8 +1,8 @@
 // The `move-round` command.
 import server/scenarios { CommandResult, move_clock, run_command, write_file }
 import ../main {
-  bad_time, berlin, enter, expect_report, failure, imported, jars, log_contents, moved, no_round,
-  no_string, same_minute, with_ledger, with_machine,
+  already_recorded, bad_time, berlin, enter, expect_report, failure, imported, jars, log_contents,
+  moved, no_round, no_string, same_minute, with_ledger, with_machine,
 }
 import ./histories { Month, Visit, enter_rounds, enter_visits, start_of, with_history }
 
@@ -136,5 +136,55 @@ test "once rounds are moved, every report is that of a ledger that had them at t
     for report in ["flags", "show", "history A 1", "history A 2", "export"] {
       expect jars(report) == CommandResult { stdout: run_command("twin {report}").stdout }
     }
+  })
+}
+
+test "an imported history can be mended by a strike, new levels and a move past a swap"
+    with scenarios {
+  with_ledger(installed_at: "2026-01-05T08:00+00:00", () => {
+    file = """
+      position,time,event,micro_ohms
+      1,2026-01-05T09:00+00:00,,3500
+      1,2026-02-02T09:00+00:00,,350
+      1,2026-04-06T09:00+00:00,,3520
+      2,2026-01-05T09:00+00:00,,3500
+      2,2026-04-06T09:00+00:00,,5600
+      2,2026-05-01T10:00+00:00,swap,
+      2,2026-06-01T09:00+00:00,,3000
+      3,2026-01-05T09:00+00:00,,3600
+      3,2026-02-02T09:00+00:00,,3610
+      3,2026-03-02T09:00+00:00,,3620
+      3,2026-04-06T09:00+00:00,,3400
+
+      """
+    write_file("year.csv", file)
+    expect jars("import year.csv --string A") == imported("recorded", 10, 1, 0, 0)
+    enter("strike A 1 --at 2026-02-02T09:00+00:00")
+    enter("set-levels A --warning 5 --failure 700")
+    expect jars("swap A 2 --at 2026-05-01T11:00+01:00") == already_recorded
+    expect move("2026-06-01T09:00+00:00", "2026-04-20T09:00+00:00") == moved(1)
+    expect_report(
+      "history A 2",
+      """
+        jar 1: installed 2026-01-05T08:00+00:00, retired 2026-05-01T10:00+00:00, baseline 3000
+        measured                reading  drift  flag
+        2026-01-05T09:00+00:00     3500   +166  warning
+        2026-04-06T09:00+00:00     5600   +866  failure
+        2026-04-20T09:00+00:00     3000      0  ok
+
+        jar 2: installed 2026-05-01T10:00+00:00, in service, baseline none
+        """,
+    )
+    expect_report(
+      "show A",
+      """
+        A: warning at +5, failure at +700 permille
+        string  position  measured                baseline  latest  drift  flag
+        A              1  2026-04-06T09:00+00:00     ~3500    3520     +5  warning
+        A              2  never
+        A              3  2026-04-06T09:00+00:00      3600    3400    -55  ok
+        3 jars: 0 failure, 1 warning, 1 ok, 1 not measured
+        """,
+    )
   })
 }
