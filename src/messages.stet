@@ -107,6 +107,7 @@ pub fn refusal(refusal: Refusal, local: Zone) -> Text {
 pub fn storage_problem(problem: storage.Problem) -> Text {
   match problem {
     :no_ledger => "there's no ledger in that folder (add-string starts one)"
+    :missing_file(name) => "the ledger can't be opened: its file {name} is missing"
     :unreadable(reason) => "the ledger can't be opened: {reason}"
     :not_saved(reason) => "nothing was recorded: {reason}"
     :maybe_saved(reason) =>

@@ -4,8 +4,7 @@ import server/wal
 import ./battery_string { Outcome, is_any_new }
 import ./checkpoint
 import ./ledger { Change, Ledger, decode, encode }
-
-const log_name = "ledger"
+import ./log_files { log_name }
 
 // A ledger grows slowly, so at the log's usual 4 MiB it would go years without a checkpoint.
 const min_checkpoint_bytes = 4096
@@ -16,6 +15,7 @@ const seal: List<u8> = encode([])
 
 pub type Problem =
   | no_ledger
+  | missing_file(name: Text)
   | unreadable(Text)
   | not_saved(Text)
   | maybe_saved(Text)  // The disk failed in a way that leaves the outcome unknown.
@@ -31,11 +31,9 @@ pub fn load(folder: Path) -> Ledger {
   _lock = io.lock("{folder}/", shared: true) catch e { fail Problem.unreadable("{e}") }
   var ledger = Ledger()
   wal.read(folder, log_name, record => replay(edit ledger, record)) catch e {
-    fail if e.cause is :missing {
-      missing_file_problem(folder)
-    } else {
-      Problem.unreadable(e.operator_message())
-    }
+    if e.cause is not :missing { fail Problem.unreadable(e.operator_message()) }
+    lost = log_files.find(folder).lost_file() catch error { fail Problem.unreadable("{error}") }
+    fail if lost is some(name) { Problem.missing_file(name) } else { Problem.no_ledger }
   }
 
   // An empty log is left by a first change that was interrupted.
@@ -94,13 +92,7 @@ pub fn save(folder: Path, changes: List<Change>) -> List<Outcome> {
 
   // The log has a lock of its own, but that refuses a second run where this one makes it wait.
   _lock = io.lock("{folder}/") catch e { fail Problem.not_saved("{e}") }
-
-  // Opening the log makes any file that's missing, which is only right for a spare or a new ledger.
-  is_lacking = lacks_records(folder) catch e { fail Problem.unreadable("{e}") }
-  if is_lacking {
-    problem = missing_file_problem(folder)
-    if not (can_start and problem is :no_ledger) { fail problem }
-  }
+  require_records(folder, can_start)
 
   var ledger = Ledger(), last_record = List<u8>()
   var log = wal.open_blocking(folder, log_name, record => {
@@ -152,41 +144,20 @@ fn append_seal(edit log: wal.BlockingLog) {
 
 // A mistyped folder mustn't look like an empty ledger, or become one.
 fn require_ledger(folder: Path) {
-  is_there = (io.exists("{folder}/{log_name}.0") or io.exists("{folder}/{log_name}.1")) catch e {
+  found = log_files.find(folder) catch e { fail Problem.unreadable("{e}") }
+  if found.is_empty() { fail Problem.no_ledger }
+}
+
+// Opening the log makes any file that's missing, which is only right for a spare or a new ledger.
+fn require_records(folder: Path, can_start: Bool) {
+  {
+    found = log_files.find(folder)
+    if found.has_records() { return }
+    if found.lost_file() is some(name) { fail Problem.missing_file(name) }
+    if not can_start { fail Problem.no_ledger }
+  } catch io.Error(e) {
     fail Problem.unreadable("{e}")
   }
-
-  if not is_there { fail Problem.no_ledger }
-}
-
-// True if one of the log's files is missing, and the other isn't the one with the records.
-fn lacks_records(folder: Path) -> Bool {
-  match (io.exists("{folder}/{log_name}.0"), io.exists("{folder}/{log_name}.1")) {
-    (true, true) => false
-    (true, false) => not holds_records("{folder}/{log_name}.0")
-    (false, true) => not holds_records("{folder}/{log_name}.1")
-    (false, false) => true
-  }
-}
-
-// `wal` can't read one file alone, so this goes by how the file begins. The one in use starts with
-// line breaks and a checksum's digits, and a spare with dashes, even while a checkpoint fills it.
-fn holds_records(file: Path) -> Bool {
-  start = io.open(file).read_exact(0, 8) else return false
-  start.all(byte => byte == '\n' or byte.is_digit())
-}
-
-// The log is two files, and both are made before either is written. So an empty one on its own is
-// left by a first change that was interrupted, and any other is part of a ledger.
-fn missing_file_problem(folder: Path) -> Problem {
-  for (number, other) in [(0, 1), (1, 0)] {
-    found = io.stat("{folder}/{log_name}.{number}") catch e { return :unreadable("{e}") }
-    if found is some(file) and file.size > 0 {
-      return :unreadable("its file {log_name}.{other} is missing")
-    }
-  }
-
-  :no_ledger
 }
 
 // Saved changes pass the same checks as new ones. Returns false if they don't.
