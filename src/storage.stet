@@ -84,53 +84,25 @@ pub fn save(folder: Path, changes: List<Change>) -> List<Outcome> {
   ]
 
   can_start = changes.any(change => change.action is :add_string(_, _))
-  if can_start {
-    io.make_folders(folder) catch e { fail Problem.not_saved("{e}") }
-  } else {
-    require_ledger(folder)
-  }
-
-  // The log has a lock of its own, but that refuses a second run where this one makes it wait.
-  _lock = io.lock("{folder}/") catch e { fail Problem.not_saved("{e}") }
+  _lock = lock_for_writing(folder, can_start)
   require_records(folder, can_start)
 
-  var ledger = Ledger(), last_record = List<u8>()
-  var log = wal.open_blocking(folder, log_name, record => {
-    last_record = record
-    replay(edit ledger, record)
-  }) catch e {
-    fail Problem.unreadable(e.operator_message())
-  }
-
-  // What was replayed may not be durable yet, and then it can't be reported as recorded.
-  if not log.repair() {
-    fail Problem.maybe_saved("the log couldn't be recovered after a crash")
-  }
-
+  var ledger = Ledger()
+  var log = open_log(folder, edit ledger)
   record = encode(changes)
   outcomes = ledger.apply_all(changes) catch refused {
     // A strike or a move that was interrupted before its seal is refused when it's run again.
-    if last_record == record { append_seal(edit log) }
+    if log.last_record == record { log.ensure_sealed() }
     fail refused
   }
 
-  if is_any_new(outcomes) {
-    log.append(record) catch e {
-      reason = e.operator_message()
-      fail if e.had_no_effect() { Problem.not_saved(reason) } else { Problem.maybe_saved(reason) }
-    }
+  is_new = is_any_new(outcomes)
+  if is_new { log.append(record) }
 
-    append_seal(edit log)
-    log.set_checkpoint_size(min_checkpoint_bytes)
-    log.checkpoint_if_due(put => {
-      checkpoint.each_change(ledger, each => put(encode([each])))
-      put(seal)
-    })
-  } else if last_record != seal {
-    // The ledger is an earlier version's, or its last command was interrupted.
-    append_seal(edit log)
-  }
-
+  // A repeat finds no seal either, if the ledger is an earlier version's or a command was
+  // interrupted.
+  log.ensure_sealed()
+  if is_new { log.checkpoint_if_due(ledger) }
   outcomes
 }
 
@@ -138,8 +110,15 @@ spec fn has_appended(record: [u8]) -> Bool {
   any wal.BlockingLog.append(_, taken) returned _ { taken == record }
 }
 
-fn append_seal(edit log: wal.BlockingLog) {
-  log.append(seal) catch e { fail Problem.maybe_saved(e.operator_message()) }
+// The log has a lock of its own, but that refuses a second run where this one makes it wait.
+fn lock_for_writing(folder: Path, can_start: Bool) -> io.Lock {
+  if can_start {
+    io.make_folders(folder) catch e { fail Problem.not_saved("{e}") }
+  } else {
+    require_ledger(folder)
+  }
+
+  io.lock("{folder}/") catch e { fail Problem.not_saved("{e}") }
 }
 
 // A mistyped folder mustn't look like an empty ledger, or become one.
@@ -158,6 +137,52 @@ fn require_records(folder: Path, can_start: Bool) {
   } catch io.Error(e) {
     fail Problem.unreadable("{e}")
   }
+}
+
+// A log that's open for writing, and the record that it ends with.
+type OpenLog { records: wal.BlockingLog, last_record: List<u8> }
+
+// Replays the log into `ledger`.
+fn open_log(folder: Path, edit ledger: Ledger) -> OpenLog {
+  var last_record = List<u8>()
+  var records = wal.open_blocking(folder, log_name, record => {
+    last_record = record
+    replay(edit ledger, record)
+  }) catch e {
+    fail Problem.unreadable(e.operator_message())
+  }
+
+  // What was replayed may not be durable yet, and then it can't be reported as recorded.
+  if not records.repair() {
+    fail Problem.maybe_saved("the log couldn't be recovered after a crash")
+  }
+
+  OpenLog { records, last_record }
+}
+
+fn OpenLog.append(edit self, take record: List<u8>) {
+  @records.append(record) catch e {
+    reason = e.operator_message()
+    fail if e.had_no_effect() { Problem.not_saved(reason) } else { Problem.maybe_saved(reason) }
+  }
+
+  @last_record = record
+}
+
+// Appends a seal, unless the log already ends with one.
+fn OpenLog.ensure_sealed(edit self) {
+  if @last_record == seal { return }
+  @records.append(seal) catch e { fail Problem.maybe_saved(e.operator_message()) }
+  @last_record = seal
+}
+
+// A checkpoint replaces all of the records, so it needs a seal of its own.
+fn OpenLog.checkpoint_if_due(edit self, ledger: Ledger) {
+  @records.set_checkpoint_size(min_checkpoint_bytes)
+  @records.checkpoint_if_due(put => {
+    checkpoint.each_change(ledger, each => put(encode([each])))
+    put(seal)
+  })
 }
 
 // Saved changes pass the same checks as new ones. Returns false if they don't.
