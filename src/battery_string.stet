@@ -1,5 +1,7 @@
 // One string of jars: its positions, and every jar that each of them has held.
 part battery_string/rules
+part battery_string/rounds
+part battery_string/moves
 
 import idmap { Groups, Id, IdMap }
 import ./drift { Levels, MicroOhms }
@@ -197,160 +199,6 @@ fn BatteryString.jar_at(self, number: PositionNumber, time: Moment) -> Id<Jar> {
 
   @jars_of(@position(number)).last_where(id => @jars.at(id).was_in_service_at(time))
     else fail Refusal.before_first_jar(number)
-}
-
-// Returns the round's readings that aren't recorded yet, each with the jar that it belongs to.
-fn BatteryString.unrecorded(self, taken_at: Moment, round: Round) -> Map<Id<Jar>, MicroOhms> {
-  claim succeeds == @accepts_round(taken_at, round)
-  claim if succeeds {
-    every number, micro_ohms in round {
-      @is_placed(number, Reading { taken_at, micro_ohms }, result)
-    }
-  }
-
-  claim if succeeds {
-    every id, micro_ohms in result {
-      @measures(round, taken_at, id, micro_ohms) and @jars.at(id).reading_at(taken_at) is none
-    }
-  }
-
-  var fresh = Map<Id<Jar>, MicroOhms>()
-  for number, micro_ohms in round {
-    invariant every done, value in round {
-      _rest.has(done) or @is_placed(done, Reading { taken_at, micro_ohms: value }, fresh)
-    }
-
-    id = @jar_at(number, taken_at)
-    match @jars.at(id).reading_at(taken_at) {
-      none => fresh[id] = micro_ohms
-      some(earlier) => if earlier.micro_ohms != micro_ohms {
-        fail Refusal.different_reading(number, earlier.micro_ohms)
-      }
-    }
-  }
-
-  fresh
-}
-
-// Gives each reading to the jar that was in its position when the round was taken.
-pub fn BatteryString.record_round(edit self, taken_at: Moment, round: Round) -> Outcome {
-  claim succeeds == (old self).accepts_round(taken_at, round)
-  claim if succeeds { @is_round_of(old self, taken_at, round) }
-  claim if succeeds { @has_round(taken_at, round) }
-  claim if succeeds { result is not :moved(_) }
-  claim if succeeds {
-    (result == :already_recorded) == (old self).has_round(taken_at, round)
-  }
-
-  claim if fails or result == :already_recorded { identical(self, old self) }
-
-  fresh = @unrecorded(taken_at, round)
-  for id, micro_ohms in fresh {
-    invariant @has_same_jars(old self)
-    invariant every other: Id<Jar> {
-      if (old @jars).get(other) is some(before) {
-        @jars.has(other) and every reading: Reading {
-          @jars.at(other).readings.has(reading)
-            == (before.readings.has(reading)
-              or (not _rest.has(other)
-                and reading.taken_at == taken_at
-                and fresh.get(other) == reading.micro_ohms))
-        }
-      }
-    }
-
-    invariant every other: Id<Jar> {
-      if _rest.has(other) { identical(@jars.get(other), (old @jars).get(other)) }
-    }
-
-    @jars.at(id).add_reading(Reading { taken_at, micro_ohms })
-  }
-
-  if fresh.is_empty() { :already_recorded } else { :recorded }
-}
-
-// Takes back a reading that was mistyped, or was entered before the swap that preceded it.
-pub fn BatteryString.strike(edit self, number: PositionNumber, taken_at: Moment) {
-  claim succeeds == (old self).was_measured(number, taken_at)
-  claim if succeeds { @is_strike_of(old self, number, taken_at) }
-  claim not @was_measured(number, taken_at)
-  claim if fails { identical(self, old self) }
-
-  id = @jar_at(number, taken_at)
-  if not @jars.at(id).remove_reading(taken_at) { fail Refusal.no_such_reading(number) }
-}
-
-// Returns every reading that the string has at this time, in the order of their positions.
-fn BatteryString.round_at(self, time: Moment) -> Round {
-  claim succeeds
-  claim if succeeds { @is_round_at(result, time, @positions.size()) }
-  claim if succeeds { result.size == @count_measured(time, @positions.size()) }
-
-  var round = Round()
-  if time < @installed_at { return round }
-
-  for index in 0..@size() {
-    invariant @is_round_at(round, time, index) and round.size == @count_measured(time, index)
-
-    number = index + 1
-    if @jars.at(@jar_at(number, time)).reading_at(time) is some(reading) {
-      round[number] = reading.micro_ohms
-    }
-  }
-
-  round
-}
-
-fn BatteryString.strike_round(edit self, taken_at: Moment, round: Round) {
-  proved require @has_round(taken_at, round)
-  claim succeeds
-  claim @has_same_jars(old self)
-  claim every number: PositionNumber {
-    every reading: Reading {
-      @has_reading(number, reading)
-        == ((old self).has_reading(number, reading)
-          and not (reading.taken_at == taken_at and round.has(number)))
-    }
-  }
-
-  for number, _ in round {
-    invariant every each: PositionNumber {
-      every reading: Reading {
-        @has_reading(each, reading)
-          == ((old self).has_reading(each, reading)
-            and not (reading.taken_at == taken_at and round.has(each) and not _rest.has(each)))
-      }
-    }
-
-    @strike(number, taken_at)
-  }
-}
-
-// Corrects the time of a round, and returns how many readings it has. Each goes to the jar that was
-// in its position at the new time, which is another if there's a swap between the two.
-pub fn BatteryString.move_round(edit self, move: Move) -> Size {
-  claim succeeds == (old self).accepts_move(move)
-  claim if succeeds { @is_move_of(old self, move) }
-  claim if succeeds {
-    result == (old self).count_measured(move.from, (old @positions).size())
-  }
-
-  claim if fails { identical(self, old self) }
-
-  // Whatever the two times are, no position loses a value, or gains one that it never read.
-  claim every number: PositionNumber {
-    every value: MicroOhms {
-      @ever_read(number, value) == (old self).ever_read(number, value)
-    }
-  }
-
-  round = @round_at(move.from)
-  if round.is_empty() { fail Refusal.no_such_round }
-
-  // Only this can be refused, so it comes before anything is struck.
-  _ = @record_round(move.to, round)
-  @strike_round(move.from, round)
-  round.size
 }
 
 // Retires the position's jar, and installs a new one at the same moment.
