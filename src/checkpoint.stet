@@ -1,6 +1,7 @@
-// A checkpoint is the fewest changes that rebuild a ledger. It has no format of its own, so what's
-// loaded from one passes the same checks as what's typed in. checkpoint_proof.stet proves that they
-// do rebuild it.
+// A checkpoint is a list of changes that rebuilds a ledger. It adds each string, sets its levels,
+// even if they're the default ones, and enters its swaps and rounds. It has no format of its own,
+// so what's loaded from one passes the same checks as what's typed in. checkpoint_proof.stet proves
+// that the changes do rebuild the ledger.
 part checkpoint_proof
 
 import idmap { Id }
@@ -79,13 +80,13 @@ fn rounds(string: BatteryString) -> List<Action> {
 // Adds each of the jar's readings to the round for its time.
 fn gather(edit by_time: Map<Moment, Round>, number: PositionNumber, jar: Jar) {
   proved require every earlier: Reading {
-    if holds(by_time, number, earlier) { earlier.taken_at < jar.installed_at }
+    if rounds_include(by_time, number, earlier) { earlier.taken_at < jar.installed_at }
   }
 
-  claim gains(old by_time, by_time, number, jar.readings)
+  claim rounds_grew_by(old by_time, by_time, number, jar.readings)
 
   for at, reading in jar.readings {
-    invariant gains(old by_time, by_time, number, jar.readings[..at])
+    invariant rounds_grew_by(old by_time, by_time, number, jar.readings[..at])
 
     by_time.get_or_insert_by(reading.taken_at, () => Round()).put(number, reading.micro_ohms)
   }
@@ -151,7 +152,11 @@ spec fn enters(action: Action, number: PositionNumber, reading: Reading) -> Bool
     and round.get(number) == reading.micro_ohms
 }
 
-spec fn holds(by_time: Map<Moment, Round>, number: PositionNumber, reading: Reading) -> Bool {
+spec fn rounds_include(
+  by_time: Map<Moment, Round>,
+  number: PositionNumber,
+  reading: Reading,
+) -> Bool {
   by_time.get(reading.taken_at) is some(round) and round.get(number) == reading.micro_ohms
 }
 
@@ -165,7 +170,7 @@ spec fn is_gathered(
 ) -> Bool {
   every number: PositionNumber {
     every reading: Reading {
-      holds(by_time, number, reading)
+      rounds_include(by_time, number, reading)
         == ((number <= count and string.has_reading(number, reading))
           or (number == count + 1 and any id in ids {
             string.jars.get(id) is some(jar) and jar.readings.has(reading)
@@ -175,7 +180,7 @@ spec fn is_gathered(
 }
 
 // True if the rounds have gained these readings of one position, and are otherwise the same.
-spec fn gains(
+spec fn rounds_grew_by(
   before: Map<Moment, Round>,
   after: Map<Moment, Round>,
   position: PositionNumber,
@@ -183,8 +188,9 @@ spec fn gains(
 ) -> Bool {
   every number: PositionNumber {
     every reading: Reading {
-      holds(after, number, reading)
-        == (holds(before, number, reading) or (number == position and readings.has(reading)))
+      rounds_include(after, number, reading)
+        == (rounds_include(before, number, reading)
+          or (number == position and readings.has(reading)))
     }
   }
 }

@@ -1,5 +1,5 @@
 // Every string of a plant room, and the changes that can be made to them.
-part ledger_entries
+part ledger_imports
 
 import bytes { Bytes }
 import ./battery_string { BatteryString, Move, Outcome, PositionNumber, Refusal, Round, is_any_new }
@@ -128,14 +128,14 @@ pub fn Ledger.apply_all(edit self, changes: [Change]) -> List<Outcome> {
   claim fails == (Ledger.apply failed _)
 
   // Rounds and swaps add all that they enter and nothing else, and lose nothing.
-  claim if succeeds and are_entries(changes) { @has_gained(old self, changes, changes.size) }
-  claim if succeeds and are_entries(changes) { @holds(changes, changes.size) }
+  claim if succeeds and are_importable(changes) { @has_gained(old self, changes, changes.size) }
+  claim if succeeds and are_importable(changes) { @holds(changes, changes.size) }
   claim if (old self).holds(changes, changes.size) { succeeds and not is_any_new(result) }
 
   var outcomes = List<Outcome>()
   for index, change in changes {
     // The induction: the ledger has gained just the changes so far, and still holds each of them.
-    invariant if are_entries(changes) {
+    invariant if are_importable(changes) {
       @has_gained(old self, changes, index) and @holds(changes, index)
     }
 
@@ -149,7 +149,7 @@ pub fn Ledger.apply_all(edit self, changes: [Change]) -> List<Outcome> {
       fail Refused { index, reason }
     }
 
-    prove if are_entries(changes) {
+    prove if are_importable(changes) {
       @has_gained(old self, changes, index + 1) and @holds(changes, index + 1)
     } by {
       next_is_gained(old self, previous, self, changes, index)

@@ -254,7 +254,7 @@ fn read_event(kind: Str, value: Str, unit: Unit) -> Event? {
 fn read_position(cell: Str) -> PositionNumber? { PositionNumber.of(try cell.to_int()) }
 
 pub fn Sheet.changes(self) -> List<Change> {
-  claim result.size == @rows.size and ledger.are_entries(result)
+  claim result.size == @rows.size and ledger.are_importable(result)
   claim every i, row in @rows { row.is_entered_by(result[i]) }
 
   @rows.map(row => row.change())

@@ -3,11 +3,12 @@ part of ledger
 
 import ./jar { Reading }
 
-pub spec fn are_entries(changes: [Change]) -> Bool {
-  every change in changes { change.is_entry() }
+pub spec fn are_importable(changes: [Change]) -> Bool {
+  every change in changes { change.is_importable() }
 }
 
-spec fn Change.is_entry(self) -> Bool { @action is :round(_, _, none) | :swap(_, _) }
+// True of a swap, or of a round that names its positions.
+spec fn Change.is_importable(self) -> Bool { @action is :round(_, _, none) | :swap(_, _) }
 
 // True if the ledger has the same strings as before, and each has gained just what the first
 // `count` changes enter.
@@ -80,7 +81,9 @@ spec fn is_entered(before: BatteryString?, change: Change, after: BatteryString?
 }
 
 proof fn next_is_gained(start: Ledger, before: Ledger, after: Ledger, changes: [Change], at: Int) {
-  require 0 <= at < changes.size and are_entries(changes) and before.has_gained(start, changes, at)
+  require 0 <= at < changes.size
+    and are_importable(changes)
+    and before.has_gained(start, changes, at)
   require after.has_same_others(before, changes[at].string)
   require is_entered(
     before.strings.get(changes[at].string),
@@ -112,7 +115,7 @@ proof fn string_gains_next(
   at: Int,
 ) {
   require 0 <= at < changes.size
-    and are_entries(changes)
+    and are_importable(changes)
     and gains(start, before, name, changes, at)
   require if name == changes[at].string {
     is_entered(before, changes[at], after)
@@ -124,7 +127,7 @@ proof fn string_gains_next(
 }
 
 proof fn next_is_held(before: Ledger, after: Ledger, changes: [Change], at: Int) {
-  require 0 <= at < changes.size and are_entries(changes) and before.holds(changes, at)
+  require 0 <= at < changes.size and are_importable(changes) and before.holds(changes, at)
   require after.has_same_others(before, changes[at].string)
   require is_entered(
     before.strings.get(changes[at].string),
@@ -143,7 +146,7 @@ proof fn next_is_held(before: Ledger, after: Ledger, changes: [Change], at: Int)
 
 // A round or a swap is a repeat once it's entered, and entering another doesn't change that.
 proof fn stays_held(before: BatteryString?, entered: Change, after: BatteryString?, other: Change) {
-  require entered.is_entry() and other.is_entry() and is_entered(before, entered, after)
+  require entered.is_importable() and other.is_importable() and is_entered(before, entered, after)
   require identical(other, entered) or is_repeat(before, other.action)
   claim is_repeat(after, other.action)
 
@@ -157,7 +160,7 @@ proof fn stays_held(before: BatteryString?, entered: Change, after: BatteryStrin
 
 // Importing a file again records nothing twice. Nothing calls this: it states the rule.
 pub fn are_recorded_only_once(take ledger: Ledger, changes: [Change]) -> Bool {
-  claim if are_entries(changes) { result }
+  claim if are_importable(changes) { result }
 
   _ = ledger.apply_all(changes) catch _ { return true }
   again = ledger.apply_all(changes) catch _ { return false }
