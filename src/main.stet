@@ -108,13 +108,11 @@ fn record(folder: Path, string: Name, action: Action) -> Text {
 }
 
 fn record_move(folder: Path, string: Name, move: Move) -> Text {
-  outcomes = storage.save(folder, [Change { string, action: :move_round(move) }])
-  [:moved(count)] = outcomes else panic("a move that's accepted is counted")
-  "{messages.outcome(outcomes)}moved: {count}\n"
+  messages.moved(storage.save(folder, [Change { string, action: :move_round(move) }]))
 }
 
 fn read_sheet(file: Path, options: Import, local: Zone) -> Sheet {
-  time: Moment? = if options.at is some(at) { When { at }.past_moment(local) } else { none }
+  time: Moment? = if options.at is some(at) { read_past_time("--at", at, local) } else { none }
   contents = io.read(file) catch e { fail BadArgument { message: "{e}" } }
   sheet.parse(contents, Given { string: options.string, time }, local, Clock.now())
 }
@@ -127,10 +125,9 @@ fn import_sheet(folder: Path, parsed: Sheet, is_dry_run: Bool, local: Zone) -> T
     if is_dry_run {
       var trial = storage.load(folder)
       outcomes = trial.apply_all(parsed.changes())
-      "not saved\n" + messages.counts(parsed, outcomes) + reports.flags(trial, none, local)
+      messages.dry_run(parsed, outcomes) + reports.flags(trial, none, local)
     } else {
-      outcomes = storage.save(folder, parsed.changes())
-      messages.outcome(outcomes) + messages.counts(parsed, outcomes)
+      messages.imported(parsed, storage.save(folder, parsed.changes()))
     }
   } catch ledger.Refused(refused) {
     fail RefusedRow { line: parsed.rows[refused.index].line, reason: refused.reason }

@@ -11,8 +11,21 @@ pub fn outcome(outcomes: [Outcome]) -> Str {
   if is_any_new(outcomes) { "recorded\n" } else { "already recorded\n" }
 }
 
+pub fn moved(outcomes: [Outcome]) -> Text {
+  [:moved(count)] = outcomes else panic("a move that's accepted is counted")
+  "{outcome(outcomes)}moved: {count}\n"
+}
+
+pub fn imported(parsed: Sheet, outcomes: [Outcome]) -> Text {
+  outcome(outcomes) + counts(parsed, outcomes)
+}
+
+pub fn dry_run(parsed: Sheet, outcomes: [Outcome]) -> Text {
+  "not saved\n" + counts(parsed, outcomes)
+}
+
 // `outcomes` has what became of each of the sheet's rows.
-pub fn counts(parsed: Sheet, outcomes: [Outcome]) -> Text {
+fn counts(parsed: Sheet, outcomes: [Outcome]) -> Text {
   require outcomes.size == parsed.rows.size
 
   var readings = 0, swaps = 0, repeats = 0
