@@ -99,8 +99,8 @@ pub fn save(folder: Path, changes: List<Change>) -> List<Outcome> {
   is_new = is_any_new(outcomes)
   if is_new { log.append(record) }
 
-  // A repeat finds no seal either, if the ledger is an earlier version's or a command was
-  // interrupted.
+  // A new record always needs a seal. A repeat needs one if the ledger is an earlier version's, or
+  // its last command was interrupted.
   log.ensure_sealed()
   if is_new { log.checkpoint_if_due(ledger) }
   outcomes
